@@ -1,0 +1,56 @@
+// The tone tier, the syllable tier and the links between them. Only this module can change them, so
+// its claims hold at every step of every analysis.
+
+// Tones and syllables are numbered from 0, as they stand in the word before any rule. A tone keeps
+// its number when another is deleted.
+pub data Link { tone: Size, syllable: Size }
+
+pub spec fn cross(a: Link, b: Link) -> Bool {
+  (a.tone < b.tone and a.syllable > b.syllable) or (a.tone > b.tone and a.syllable < b.syllable)
+}
+
+pub type Tiers {
+  pub readonly tones: List<Size>,
+  pub readonly syllable_count: Size,
+  pub readonly links: Set<Link>,
+}
+  // Links never cross.
+  claim every a in @links {
+    every b in @links { not cross(a, b) }
+  }
+  // No link dangles.
+  claim every link in @links { @tones.has(link.tone) and link.syllable < @syllable_count }
+  // Tones keep their order.
+  claim every j in 0..@tones.size {
+    every i in 0..j { @tones[i] < @tones[j] }
+  }
+
+pub fn Tiers.unlinked(tone_count: Size, syllable_count: Size) -> Tiers {
+  claim result.tones.size == tone_count and every at, tone in result.tones { tone == at }
+  claim result.syllable_count == syllable_count and result.links.is_empty()
+
+  Tiers { tones: List.filled_by(tone_count, tone => Size(tone)), syllable_count, links: Set() }
+}
+
+pub spec fn Tiers.blocks(self, link: Link) -> Bool {
+  any other in @links { cross(link, other) }
+}
+
+// Adds a link, unless it would cross another. Returns whether the link is now there.
+pub fn Tiers.attach(edit self, link: Link) -> Bool {
+  require @tones.has(link.tone) and link.syllable < @syllable_count
+  claim result == not (old self).blocks(link)
+  claim every other: Link {
+    @links.has(other) == ((old @links).has(other) or (result and other == link))
+  }
+
+  claim @tones == old @tones and @syllable_count == old @syllable_count
+
+  for other in @links {
+    if other.tone < link.tone and other.syllable > link.syllable { return false }
+    if other.tone > link.tone and other.syllable < link.syllable { return false }
+  }
+
+  @links.add(link)
+  true
+}
