@@ -1,0 +1,65 @@
+// Reads the researcher's file. Each line begins with a keyword, and indentation means nothing.
+import unicode
+import ./word { Mistake, Syllable, Word }
+
+pub data Analysis { title: Text? = none, words: List<Word> = [] }
+
+// Lines are counted from 1.
+pub data BadLine { number: Int, message: Text }
+
+// A word takes three lines, which have to come in this order.
+type Expecting = any_entry | sounds(title: Text) | tones(title: Text, syllables: List<Syllable>)
+
+pub fn parse(source: Str) -> Analysis {
+  // A letter with an accent is the same sound or tone, however the keyboard encoded it.
+  text = unicode.nfc(source.trim_prefix("\u{feff}"))
+  var analysis = Analysis {}, expecting = Expecting.any_entry, number = 1
+  for index, raw in text.lines() {
+    line = unicode.trim(raw)
+    if line.is_empty() or line.starts_with("#") { continue }
+    number = index + 1
+    expecting = analysis.read_line(line, expecting) catch mistake {
+      fail BadLine { number, message: mistake.message }
+    }
+  }
+
+  match expecting {
+    :sounds(title) => fail BadLine { number, message: lacks(title, "sounds") }
+    :tones(title, _) => fail BadLine { number, message: lacks(title, "tones") }
+    :any_entry => {}
+  }
+
+  if analysis.words.is_empty() { fail BadLine { number, message: "there is no word to draw" } }
+  analysis
+}
+
+fn Analysis.read_line(edit self, line: Str, take expecting: Expecting) -> Expecting {
+  (keyword, after) = unicode.split_prefix_where(line, c => not c.is_space())
+  rest = unicode.trim(after)
+  match take expecting {
+    :sounds(title) => {
+      if keyword != "sounds" { fail Mistake { message: lacks(title, "sounds") } }
+      :tones(title, word.parse_syllables(rest))
+    }
+    :tones(title, syllables) => {
+      if keyword != "tones" { fail Mistake { message: lacks(title, "tones") } }
+      @words.push(word.parse_word(title, syllables, rest))
+      :any_entry
+    }
+    :any_entry => @read_entry(keyword, rest)
+  }
+}
+
+fn Analysis.read_entry(edit self, keyword: Str, rest: Str) -> Expecting {
+  match keyword {
+    "word" if rest.is_empty() => fail Mistake { message: "this word needs a name" }
+    "word" => return :sounds(rest)
+    "title" if @title is not none => fail Mistake { message: "there is a title already" }
+    "title" => @title = rest
+    else => fail Mistake { message: "expected title or word, but found '{keyword}'" }
+  }
+
+  :any_entry
+}
+
+fn lacks(title: Str, keyword: Str) -> Text { "the word '{title}' needs a {keyword} line next" }

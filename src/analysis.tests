@@ -1,0 +1,64 @@
+import ./tiers { Link }
+
+// Returns the line number and the message with which the source is refused.
+fn refusal(source: Str) -> Text {
+  _ = parse(source) catch bad { return "{bad.number}: {bad.message}" }
+  "accepted"
+}
+
+fn tones_refusal(tones: Str) -> Text { refusal("word w\nsounds a . b . c\ntones {tones}") }
+
+test "reads a word's sounds, tones and starting links" {
+  analysis = parse("""
+    # A comment
+    title Mende nouns
+
+    word nyaha ‘woman’
+      sounds ny a . h a.m a
+      tones  L:1 H L:1-2,3
+    """)
+
+  expect analysis.title == "Mende nouns" and analysis.words.size == 1
+  nyaha = analysis.words[0]
+  expect nyaha.title == "nyaha ‘woman’"
+  expect nyaha.syllables.map(syllable => syllable.sounds.join("+")) == ["ny+a", "h+a", "m+a"]
+  expect nyaha.tone_labels == ["L", "H", "L"]
+  expect nyaha.start.links == Set.of([
+    Link { tone: 0, syllable: 0 },
+    Link { tone: 2, syllable: 0 },
+    Link { tone: 2, syllable: 1 },
+    Link { tone: 2, syllable: 2 },
+  ])
+}
+
+test "reads a toneless word, with a byte-order mark, CR LF, a tab and a combining accent" {
+  analysis = parse("\u{feff}word a\r\nsounds\ta\u{303}\r\ntones\r\n")
+  expect analysis.words[0].syllables[0].sounds == ["\u{e3}"]
+  expect analysis.words[0].tone_labels.is_empty()
+}
+
+test "starting links that cross are refused" {
+  expect tones_refusal("H:2 L:1") == "3: the link from tone 2 (L) to syllable 1 would cross another"
+  expect tones_refusal("H:1,3 M L:2")
+    == "3: the link from tone 3 (L) to syllable 2 would cross another"
+}
+
+test "a link has to name a syllable of the word" {
+  place = each("0", "4", "", "x", "+1", "99999999999999999999")
+  expect tones_refusal("H:{place}") == "3: expected a syllable from 1 to 3, but found '{place}'"
+  expect tones_refusal("H:1-{place}") == "3: expected a syllable from 1 to 3, but found '{place}'"
+}
+
+test "each mistake is reported with its line" {
+  expect tones_refusal("H:3-2") == "3: the syllables 3-2 run backward"
+  expect tones_refusal(":1") == "3: expected a tone such as H or H:1,2, but found ':1'"
+  expect tones_refusal("H,L") == "3: expected a tone such as H or H:1,2, but found 'H,L'"
+  expect refusal("") == "1: there is no word to draw"
+  expect refusal("word") == "1: this word needs a name"
+  expect refusal("word w\n") == "1: the word 'w' needs a sounds line next"
+  expect refusal("word w\ntones H") == "2: the word 'w' needs a sounds line next"
+  expect refusal("word w\nsounds a\nword v") == "3: the word 'w' needs a tones line next"
+  expect refusal("word w\nsounds a . . b") == "2: syllable 2 has no sounds"
+  expect refusal("title a\ntitle b") == "2: there is a title already"
+  expect refusal("wrd w") == "1: expected title or word, but found 'wrd'"
+}
