@@ -1,0 +1,81 @@
+// What one picture shows: the tiers as a rule found them, marked with what the rule changed.
+import ./tiers { Link, Tiers, cross }
+
+pub type LineMark = kept | added | removed
+pub type ToneMark = linked | floating | deleted
+
+pub data ShownTone { number: Size, mark: ToneMark }
+
+pub type Panel { pub readonly tones: List<ShownTone>, pub readonly lines: Map<Link, LineMark> }
+  // No two lines cross, even if one of them is crossed out.
+  claim every a, _ in @lines {
+    every b, _ in @lines { not cross(a, b) }
+  }
+  // Tones keep their order.
+  claim every j in 0..@tones.size {
+    every i in 0..j { @tones[i].number < @tones[j].number }
+  }
+
+// One rule never both adds and removes links. If it did, a new line could cross a crossed-out one.
+pub spec fn is_one_step(before: Tiers, after: Tiers) -> Bool {
+  (every link in before.links { after.links.has(link) })
+    or (every link in after.links { before.links.has(link) })
+}
+
+spec fn line_mark(was_there: Bool, is_there: Bool) -> LineMark? {
+  match (was_there, is_there) {
+    (true, true) => :kept
+    (false, true) => :added
+    (true, false) => :removed
+    (false, false) => none
+  }
+}
+
+pub fn Panel.between(before: Tiers, after: Tiers) -> Panel {
+  proved require is_one_step(before, after)
+
+  // A line is drawn for each link that there was or is, and its mark says which.
+  claim every link: Link {
+    result.lines.get(link) == line_mark(before.links.has(link), after.links.has(link))
+  }
+
+  // The tones are those that the rule found, and each one's mark says how the rule left it.
+  claim result.tones.size == before.tones.size
+  claim every at, tone in result.tones {
+    tone.number == before.tones[at]
+      and (tone.mark == :deleted) == not after.tones.has(tone.number)
+      and (tone.mark == :linked) == any link in after.links { link.tone == tone.number }
+  }
+
+  var lines = Map<Link, LineMark>()
+  links = before.links.union(after.links)
+  for link in links {
+    invariant every done: Link {
+      lines.get(done)
+        == if _rest.has(done) {
+          none
+        } else {
+          line_mark(before.links.has(done), after.links.has(done))
+        }
+    }
+
+    lines[link] = if not before.links.has(link) {
+      :added
+    } else if after.links.has(link) {
+      :kept
+    } else {
+      :removed
+    }
+  }
+
+  tones = before.tones.map(number => ShownTone { number, mark: tone_mark(after, number) })
+  Panel { tones, lines }
+}
+
+// Shows the tiers with no change marked.
+pub fn Panel.still(tiers: Tiers) -> Panel { Panel.between(tiers, tiers) }
+
+fn tone_mark(after: Tiers, tone: Size) -> ToneMark {
+  if after.links.any(link => link.tone == tone) { return :linked }
+  if after.tones.has(tone) { :floating } else { :deleted }
+}
