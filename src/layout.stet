@@ -1,0 +1,64 @@
+// Places every tier of a word. The syllables and sounds have the same places in all of its panels,
+// so that nothing moves from one to the next but the tones.
+//
+// Positions are in pixels from the center of the first syllable.
+import ./measure { text_width }
+import ./panel { Panel }
+import ./spacing { Spacing, ToneRow }
+import ./word { Word }
+
+pub const font_size = 18
+pub const circle_radius = 13
+const gap_between_syllables = 14
+
+pub type Layout {
+  spacing: Spacing,
+  half_sound: Int,
+  pub readonly tone_radius: Int,  // It's more than `circle_radius` if a label is too long for that.
+  pub readonly tone_centers: List<List<Int>>,  // There's a list for each panel.
+}
+
+pub fn Layout.of(word: Word, panels: [Panel]) -> Layout {
+  var tone_radius = circle_radius, half_sound = 9, most_sounds = 1
+  for label in word.tone_labels {
+    tone_radius = max(tone_radius, text_width(label, font_size) / 2 + 4)
+  }
+
+  for syllable in word.syllables {
+    most_sounds = max(most_sounds, syllable.sounds.size)
+    for sound in syllable.sounds {
+      half_sound = max(half_sound, text_width(sound, font_size) / 2 + 2)
+    }
+  }
+
+  half_slot = tone_radius + 2
+  rows = panels.map(ToneRow.of)
+  var half_pitch = max(half_slot, most_sounds * half_sound + gap_between_syllables / 2)
+  for row in rows {
+    half_pitch = max(half_pitch, row.least_half_pitch(half_slot))
+  }
+
+  spacing = Spacing { half_pitch, half_slot }
+  tone_centers = rows.map(row => row.place(word.syllables.size, spacing))
+  Layout { spacing, half_sound, tone_radius, tone_centers }
+}
+
+pub fn Layout.syllable_center(self, syllable: Size) -> Int { 2 * syllable * @spacing.half_pitch }
+
+pub fn Layout.sound_centers(self, syllable: Size, sound_count: Size) -> List<Int> {
+  first = @syllable_center(syllable) - (sound_count - 1) * @half_sound
+  List.filled_by(sound_count, at => first + 2 * at * @half_sound)
+}
+
+// Returns the left and right edges of all that's drawn, in any panel.
+pub fn Layout.extent(self, syllable_count: Size) -> (Int, Int) {
+  var left = -@spacing.half_pitch, right = (2 * syllable_count - 1) * @spacing.half_pitch
+  for centers in @tone_centers {
+    for center in centers {
+      left = min(left, center - @spacing.half_slot)
+      right = max(right, center + @spacing.half_slot)
+    }
+  }
+
+  (left, right)
+}
