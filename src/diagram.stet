@@ -1,0 +1,59 @@
+// Draws the three tiers of a panel. The origin is at the top, above the first syllable.
+import markup
+import ./ink { Point }
+import ./layout { Layout, circle_radius }
+import ./panel { Panel }
+import ./word { Word }
+
+// The heights of the tiers' centers.
+pub data Levels { tones: Int, syllables: Int, sounds: Int, bottom: Int }
+
+// A tone that's shared widely has long, flat lines. The tiers move apart to keep those distinct.
+pub fn Levels.of(layout: Layout, panels: [Panel]) -> Levels {
+  var widest = 0
+  for at, panel in panels {
+    centers = centers_by_tone(panel, layout.tone_centers[at])
+    for link, _ in panel.lines {
+      widest = max(widest, (centers[link.tone] - layout.syllable_center(link.syllable)).abs())
+    }
+  }
+
+  tones = circle_radius + 1
+  syllables = tones + (30 + widest / 3).clamp(68, 160)
+  Levels { tones, syllables, sounds: syllables + 48, bottom: syllables + 62 }
+}
+
+pub fn draw(word: Word, panel: Panel, tone_centers: [Int], layout: Layout, levels: Levels) -> Html {
+  var marks = List<Html>()
+  for at, tone in panel.tones {
+    center = Point { x: tone_centers[at], y: levels.tones }
+    marks.push(ink.tone(center, word.tone_labels[tone.number], tone.mark, layout.tone_radius))
+  }
+
+  // Every line starts at one height and ends at another. So lines whose ends are in the same order
+  // on both tiers can't cross on the page either.
+  centers = centers_by_tone(panel, tone_centers)
+  for link, mark in panel.lines {
+    from = Point { x: centers[link.tone], y: levels.tones + circle_radius }
+    to = Point { x: layout.syllable_center(link.syllable), y: levels.syllables - 9 }
+    marks.push(ink.line(from, to, mark))
+  }
+
+  for at, syllable in word.syllables {
+    x = layout.syllable_center(at)
+    marks.push(ink.item("syllable", Point { x, y: levels.syllables }, "σ"))
+    for sound, sound_x in layout.sound_centers(at, syllable.sounds.size) {
+      from = Point { x, y: levels.syllables + 11 }
+      marks.push(ink.line(from, Point { x: sound_x, y: levels.sounds - 13 }, :kept))
+      marks.push(ink.item("sound", Point { x: sound_x, y: levels.sounds }, syllable.sounds[sound]))
+    }
+  }
+
+  Html.join(marks)
+}
+
+fn centers_by_tone(panel: Panel, tone_centers: [Int]) -> Map<Size, Int> {
+  var centers = Map<Size, Int>()
+  for at, tone in panel.tones { centers[tone.number] = tone_centers[at] }
+  centers
+}
