@@ -1,0 +1,121 @@
+// Sets the panels of every word on one SVG sheet, in rows that are read like text.
+import markup
+import unicode/wrapping
+import ./analysis { Analysis }
+import ./derivation { Step }
+import ./diagram { Levels }
+import ./ink { Point, Style }
+import ./layout { Layout }
+import ./measure { text_width }
+import ./word { Word }
+
+pub type Columns = Int where it >= 1, "must be at least 1"
+
+const margin = 24
+const gutter = 62  // This holds the names of the tiers.
+const padding = 12
+const gap = 10
+const line_height = 16
+const least_panel_width = 176
+const usual_row_width = 1100
+
+// A sheet grows downward, and as wide as it has to.
+type Sheet { marks: List<Html> = [], width: Int = 0, bottom: Int = margin }
+
+// Without `columns`, a row has as many panels as fit on a screen.
+pub fn draw(analysis: Analysis, columns: Columns?) -> Text {
+  var sheet = Sheet {}
+  if analysis.title is some(title) { sheet.add_heading(title, :title) }
+  for word in analysis.words {
+    sheet.add_heading(word.title, :word)
+    sheet.add_word(word, derivation.derive(word), columns)
+  }
+
+  width = sheet.width + margin
+  height = sheet.bottom + margin
+  svg: Html = """
+    <svg xmlns="http://www.w3.org/2000/svg" width="{width}" height="{height}" viewBox="0 0 {width} {height}" font-family="'Charis SIL', 'Doulos SIL', 'Times New Roman', 'Liberation Serif', serif" fill="#222" stroke-width="1.2">
+    <rect width="{width}" height="{height}" fill="#fff"/>
+    {sheet.marks}</svg>
+
+    """
+
+  svg.xml()
+}
+
+fn Sheet.add_heading(edit self, text: Str, style: Style) {
+  @marks.push(ink.caption(Point { x: margin, y: @bottom + style.size }, text, style))
+  @width = max(@width, margin + text_width(text, style.size))
+  @bottom += style.size + 14
+}
+
+fn Sheet.add_word(edit self, word: Word, steps: [Step], columns: Columns?) {
+  panels = steps.map(step => step.panel)
+  layout = Layout.of(word, panels)
+  levels = Levels.of(layout, panels)
+  (left, right) = layout.extent(word.syllables.size)
+
+  room = max(right - left, least_panel_width - 2 * padding)
+  captions = steps.map(step => caption_lines(step, room))
+  var inner_width = room, most_lines = 0
+  for lines in captions {
+    most_lines = max(most_lines, lines.size)
+    for (text, style) in lines { inner_width = max(inner_width, text_width(text, style.size)) }
+  }
+
+  width = inner_width + 2 * padding
+  origin = Point { x: (width - left - right) / 2, y: 2 * padding + most_lines * line_height }
+  height = origin.y + levels.bottom + padding
+  per_row = columns else max(1, usual_row_width / (width + gap))
+  var top = @bottom
+  for at, step in steps {
+    if at % per_row == 0 {
+      top = @bottom
+      @add_tier_names(top + origin.y, levels)
+      @bottom += height + gap
+    }
+
+    x = margin + gutter + at % per_row * (width + gap)
+    tiers = diagram.draw(word, step.panel, layout.tone_centers[at], layout, levels)
+    @marks.push("""
+      <g class="panel" transform="translate({x} {top})">
+      <rect width="{width}" height="{height}" rx="5" fill="#fcfbf8" stroke="#d9d5cb"/>
+      {draw_caption(captions[at])}<g transform="translate({origin.x} {origin.y})">
+      {tiers}</g>
+      </g>
+
+      """)
+    @width = max(@width, x + width)
+  }
+
+  @bottom += gap
+}
+
+fn Sheet.add_tier_names(edit self, top: Int, levels: Levels) {
+  for (name, level) in [
+    ("tones", levels.tones),
+    ("syllables", levels.syllables),
+    ("sounds", levels.sounds),
+  ] {
+    @marks.push(ink.caption(Point { x: margin, y: top + level + 5 }, name, :note))
+  }
+}
+
+fn caption_lines(step: Step, room: Int) -> List<(Text, Style)> {
+  wrapped(step.heading, :heading, room) + wrapped(step.note, :note, room)
+}
+
+fn wrapped(text: Str, style: Style, room: Int) -> List<(Text, Style)> {
+  if text.is_empty() { return [] }
+  lines = wrapping.at_spaces(text, F64(room), part => F64(text_width(part, style.size)))
+  lines.map(line => (line, style))
+}
+
+fn draw_caption(lines: [(Text, Style)]) -> List<Html> {
+  var marks = List<Html>()
+  for at, (text, style) in lines {
+    marks.push(ink.caption(Point { x: padding, y: 2 * padding + at * line_height }, text, style))
+  }
+
+  marks
+}
