@@ -5,6 +5,8 @@
 // its number when another is deleted.
 pub data Link { tone: Size, syllable: Size }
 
+pub type Side = left | right
+
 pub spec fn cross(a: Link, b: Link) -> Bool {
   (a.tone < b.tone and a.syllable > b.syllable) or (a.tone > b.tone and a.syllable < b.syllable)
 }
@@ -32,14 +34,18 @@ pub fn Tiers.unlinked(tone_count: Size, syllable_count: Size) -> Tiers {
   Tiers { tones: List.filled_by(tone_count, tone => Size(tone)), syllable_count, links: Set() }
 }
 
-pub spec fn Tiers.blocks(self, link: Link) -> Bool {
-  any other in @links { cross(link, other) }
+// Whether a link from this tone to this syllable would cross one that's there.
+pub spec fn Tiers.blocks(self, tone: Int, syllable: Int) -> Bool {
+  any other in @links {
+    (other.tone < tone and other.syllable > syllable)
+      or (other.tone > tone and other.syllable < syllable)
+  }
 }
 
 // Adds a link, unless it would cross another. Returns whether the link is now there.
 pub fn Tiers.attach(edit self, link: Link) -> Bool {
   require @tones.has(link.tone) and link.syllable < @syllable_count
-  claim result == not (old self).blocks(link)
+  claim result == not (old self).blocks(link.tone, link.syllable)
   claim every other: Link {
     @links.has(other) == ((old @links).has(other) or (result and other == link))
   }
@@ -53,4 +59,22 @@ pub fn Tiers.attach(edit self, link: Link) -> Bool {
 
   @links.add(link)
   true
+}
+
+// Returns the leftmost or rightmost syllable that a tone is linked to, or none if it floats.
+pub fn Tiers.edge(self, tone: Size, side: Side) -> Size? {
+  claim (result is none) == every link in @links { link.tone != tone }
+  claim if result is some(syllable) {
+    @links.has(Link { tone, syllable }) and every link in @links {
+      if link.tone == tone {
+        if side == :left { syllable <= link.syllable } else { syllable >= link.syllable }
+      }
+    }
+  }
+
+  syllables = @links.filter_map(link => if link.tone == tone { link.syllable } else { none })
+  match side {
+    :left => syllables.min()
+    :right => syllables.max()
+  }
 }
