@@ -60,3 +60,78 @@ pub fn spread(edit tiers: Tiers, tone: Size, side: Side, limit: Size, allowed: [
     if not tiers.attach(Link { tone, syllable }) { return }
   }
 }
+
+// Links a tone to the first syllable, counting from one side, that's allowed and makes no crossing.
+pub fn link(edit tiers: Tiers, tone: Size, from: Side, allowed: [Bool]) {
+  require allowed.size == tiers.syllable_count and tiers.tones.has(tone)
+  claim tiers.tones == old tiers.tones and tiers.syllable_count == old tiers.syllable_count
+  claim every other: Link {
+    tiers.links.has(other)
+      == ((old tiers).links.has(other)
+        or (other.tone == tone and is_first_open(old tiers, tone, other.syllable, from, allowed)))
+  }
+
+  (start, end) = tiers.reach(tone)
+  if first_allowed(allowed, start, end, from) is some(syllable) {
+    is_attached = tiers.attach(Link { tone, syllable })
+    prove is_attached
+  }
+}
+
+spec fn is_first_open(
+  tiers: Tiers,
+  tone: Size,
+  syllable: Int,
+  from: Side,
+  allowed: [Bool],
+) -> Bool {
+  is_open(tiers, tone, syllable, allowed) and every other in 0..allowed.size {
+    if is_open(tiers, tone, other, allowed) {
+      if from == :left { syllable <= other } else { syllable >= other }
+    }
+  }
+}
+
+fn first_allowed(allowed: [Bool], start: Size, end: Size, from: Side) -> Size? {
+  match from {
+    :left => for at in start..end {
+      if allowed[at] { return at }
+    }
+    :right => for at in reverse start..end {
+      if allowed[at] { return at }
+    }
+  }
+
+  none
+}
+
+// Which of a tone's links to the allowed syllables are cut.
+pub type Branches = all | only(Side) | all_but(Side)
+
+pub fn detach(edit tiers: Tiers, tone: Size, branches: Branches, allowed: [Bool]) {
+  require allowed.size == tiers.syllable_count
+  claim tiers.tones == old tiers.tones and tiers.syllable_count == old tiers.syllable_count
+  claim every link in tiers.links { (old tiers).links.has(link) }
+  claim every link in (old tiers).links {
+    if link.tone != tone or not allowed[link.syllable] { tiers.links.has(link) }
+  }
+
+  linked = tiers.links.filter_map(link => if link.tone == tone and allowed[link.syllable] {
+    link.syllable
+  } else {
+    none
+  })
+
+  tiers.detach(tone, branches.among(linked))
+}
+
+fn Branches.among(self, syllables: [Size]) -> List<Size> {
+  match self {
+    :all => copy syllables
+    :only(side) => if side.outermost(syllables) is some(edge) { [edge] } else { [] }
+    :all_but(side) => {
+      edge = side.outermost(syllables)
+      syllables.filter(syllable => syllable != edge)
+    }
+  }
+}

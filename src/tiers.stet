@@ -7,6 +7,13 @@ pub data Link { tone: Size, syllable: Size }
 
 pub type Side = left | right
 
+pub fn Side.outermost(self, positions: [Size]) -> Size? {
+  match self {
+    :left => positions.min()
+    :right => positions.max()
+  }
+}
+
 pub spec fn cross(a: Link, b: Link) -> Bool {
   (a.tone < b.tone and a.syllable > b.syllable) or (a.tone > b.tone and a.syllable < b.syllable)
 }
@@ -61,6 +68,50 @@ pub fn Tiers.attach(edit self, link: Link) -> Bool {
   true
 }
 
+// Removes the links from a tone to these syllables.
+pub fn Tiers.detach(edit self, tone: Size, syllables: [Size]) {
+  claim every link: Link {
+    @links.has(link)
+      == ((old @links).has(link) and not (link.tone == tone and syllables.has(link.syllable)))
+  }
+
+  claim @tones == old @tones and @syllable_count == old @syllable_count
+
+  @links.retain(link => not (link.tone == tone and syllables.has(link.syllable)))
+}
+
+// Takes a tone off its tier, along with its links.
+pub fn Tiers.delete(edit self, tone: Size) {
+  claim every link: Link {
+    @links.has(link) == ((old @links).has(link) and link.tone != tone)
+  }
+
+  claim every other: Size {
+    @tones.has(other) == ((old @tones).has(other) and other != tone)
+  }
+
+  claim @syllable_count == old @syllable_count
+
+  @links.retain(link => link.tone != tone)
+  @tones.retain(other => other != tone)
+}
+
+// Returns the start and the end of the range of syllables that a tone can link to with no crossing.
+pub fn Tiers.reach(self, tone: Size) -> (Size, Size) {
+  claim result.1 <= @syllable_count
+  claim every syllable in 0..@syllable_count {
+    (result.0 <= syllable < result.1) == not @blocks(tone, syllable)
+  }
+
+  var start: Size = 0, end = @syllable_count
+  for link in @links {
+    if link.tone < tone { start = max(start, link.syllable) }
+    if link.tone > tone { end = min(end, link.syllable + 1) }
+  }
+
+  (start, end)
+}
+
 // Returns the leftmost or rightmost syllable that a tone is linked to, or none if it floats.
 pub fn Tiers.edge(self, tone: Size, side: Side) -> Size? {
   claim (result is none) == every link in @links { link.tone != tone }
@@ -72,9 +123,5 @@ pub fn Tiers.edge(self, tone: Size, side: Side) -> Size? {
     }
   }
 
-  syllables = @links.filter_map(link => if link.tone == tone { link.syllable } else { none })
-  match side {
-    :left => syllables.min()
-    :right => syllables.max()
-  }
+  side.outermost(@links.filter_map(link => if link.tone == tone { link.syllable } else { none }))
 }
