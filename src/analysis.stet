@@ -1,8 +1,9 @@
 // Reads the researcher's file. Each line begins with a keyword, and indentation means nothing.
 import unicode
+import ./rule { Rule }
 import ./word { Mistake, Syllable, Word }
 
-pub data Analysis { title: Text? = none, words: List<Word> = [] }
+pub data Analysis { title: Text? = none, words: List<Word> = [], rules: List<Rule> = [] }
 
 // Lines are counted from 1.
 pub data BadLine { number: Int, message: Text }

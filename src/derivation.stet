@@ -1,9 +1,40 @@
-// Takes a word through an analysis, and keeps a panel for each step.
+// Takes a word through the rules, and keeps a panel for each step.
 import ./panel { Panel }
+import ./rule { Rule }
+import ./tiers { Link }
 import ./word { Word }
 
 pub data Step { heading: Text, note: Text = "", panel: Panel }
 
-pub fn derive(word: Word) -> List<Step> {
-  [Step { heading: "Underlying", panel: Panel.still(word.start) }]
+// Whether undoing a panel's marks gives just what the panel before it was left with.
+spec fn follows(previous: Panel, next: Panel) -> Bool {
+  (every link: Link { previous.has_link(link) == next.had_link(link) })
+    and (every number: Size { previous.has_tone(number) == next.had_tone(number) })
+}
+
+// The first and last panels have no changes marked, and each rule has one between them.
+pub fn derive(word: Word, rules: [Rule]) -> List<Step> {
+  claim result.size == rules.size + 2
+  claim result[0].panel.starts_from(word.start)
+  claim every at in 1..result.size { follows(result[at - 1].panel, result[at].panel) }
+
+  var tiers = word.start
+  var steps: List<Step> = [Step { heading: "Underlying", panel: Panel.still(tiers) }]
+  for at, rule in rules {
+    invariant steps.size == at + 1 and steps[at].panel.ends_at(tiers)
+    invariant steps[0].panel.starts_from(word.start)
+    invariant every done in 1..steps.size { follows(steps[done - 1].panel, steps[done].panel) }
+
+    after = rule.apply(word, tiers)
+    steps.push(rule_step(at + 1, rule, Panel.between(tiers, after), has_applied: after != tiers))
+    tiers = after
+  }
+
+  steps.push(Step { heading: "Surface", panel: Panel.still(tiers) })
+  steps
+}
+
+fn rule_step(number: Int, rule: Rule, take panel: Panel, has_applied: Bool) -> Step {
+  heading = if rule.name is some(name) { "{number}. {name}" } else { "Rule {number}" }
+  Step { heading, note: if has_applied { rule.wording } else { "does not apply" }, panel }
 }

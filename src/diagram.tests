@@ -1,15 +1,11 @@
-import ./notation { word_of }
+import ./notation { panel_between, word_of }
 
 fn drawn(from: Str, to: Str) -> Text {
   before = word_of("b a . b a", from)
   after = word_of("b a . b a", to).start
-  if after.links.has_all(before.start.links) or before.start.links.has_all(after.links) {
-    panels = [Panel.between(before.start, after)]
-    layout = Layout.of(before, panels)
-    return draw(before, panels[0], layout.tone_centers[0], layout, Levels.of(layout, panels)).xml()
-  }
-
-  panic("no rule both adds and removes links")
+  panels = [panel_between(before.start, after)]
+  layout = Layout.of(before, panels)
+  draw(before, panels[0], layout.tone_centers[0], layout, Levels.of(layout, panels)).xml()
 }
 
 test "a new link is dashed, and nothing else is marked" {

@@ -1,5 +1,4 @@
-import ./notation { word_of, written }
-import ./panel { Panel }
+import ./notation { panel_between, word_of, written }
 
 const anywhere = [true; 4]
 
@@ -8,11 +7,7 @@ fn moved(tones: Str, move: fn(edit Tiers)) -> Text {
   word = word_of("a . b . c . d", tones)
   var after = copy word.start
   move(edit after)
-  if after.links.has_all(word.start.links) or word.start.links.has_all(after.links) {
-    return written(Panel.between(word.start, after), word.tone_labels)
-  }
-
-  panic("no move both adds and removes links")
+  written(panel_between(word.start, after), word.tone_labels)
 }
 
 test "spreading stops where the next link would cross" {

@@ -1,9 +1,17 @@
 // Lets tests write words and panels in one line.
 import ./panel { Panel }
+import ./tiers { Tiers }
 import ./word { Word }
 
 pub fn word_of(sounds: Str, tones: Str) -> Word {
   word.parse_word("test", word.parse_syllables(sounds), tones)
+}
+
+pub fn panel_between(before: Tiers, after: Tiers) -> Panel {
+  require after.tones.all(tone => before.tones.has(tone))
+  require after.links.has_all(before.links) or before.links.has_all(after.links)
+
+  Panel.between(before, after)
 }
 
 // Writes a panel as in "H:1,+2 (L):-2 [H]". A link with + is new and one with - is crossed out. A

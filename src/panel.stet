@@ -16,10 +16,12 @@ pub type Panel { pub readonly tones: List<ShownTone>, pub readonly lines: Map<Li
     every i in 0..j { @tones[i].number < @tones[j].number }
   }
 
-// One rule never both adds and removes links. If it did, a new line could cross a crossed-out one.
+// No rule makes a tone, and none both adds and removes links. If one did, a new line could cross a
+// crossed-out one.
 pub spec fn is_one_step(before: Tiers, after: Tiers) -> Bool {
-  (every link in before.links { after.links.has(link) })
-    or (every link in after.links { before.links.has(link) })
+  (every tone in after.tones { before.tones.has(tone) })
+    and ((every link in before.links { after.links.has(link) })
+      or (every link in after.links { before.links.has(link) }))
 }
 
 spec fn line_mark(was_there: Bool, is_there: Bool) -> LineMark? {
@@ -31,8 +33,32 @@ spec fn line_mark(was_there: Bool, is_there: Bool) -> LineMark? {
   }
 }
 
+// A reader sees two states in a panel: the one before its marked changes, and the one after them.
+pub spec fn Panel.had_link(self, link: Link) -> Bool { @lines.get(link) is some(:kept | :removed) }
+
+pub spec fn Panel.has_link(self, link: Link) -> Bool { @lines.get(link) is some(:kept | :added) }
+
+pub spec fn Panel.had_tone(self, number: Size) -> Bool {
+  any tone in @tones { tone.number == number }
+}
+
+pub spec fn Panel.has_tone(self, number: Size) -> Bool {
+  any tone in @tones { tone.number == number and tone.mark != :deleted }
+}
+
+pub spec fn Panel.starts_from(self, tiers: Tiers) -> Bool {
+  (every link: Link { @had_link(link) == tiers.links.has(link) })
+    and (every number: Size { @had_tone(number) == tiers.tones.has(number) })
+}
+
+pub spec fn Panel.ends_at(self, tiers: Tiers) -> Bool {
+  (every link: Link { @has_link(link) == tiers.links.has(link) })
+    and (every number: Size { @has_tone(number) == tiers.tones.has(number) })
+}
+
 pub fn Panel.between(before: Tiers, after: Tiers) -> Panel {
   proved require is_one_step(before, after)
+  claim result.starts_from(before) and result.ends_at(after)
 
   // A line is drawn for each link that there was or is, and its mark says which.
   claim every link: Link {
@@ -73,7 +99,11 @@ pub fn Panel.between(before: Tiers, after: Tiers) -> Panel {
 }
 
 // Shows the tiers with no change marked.
-pub fn Panel.still(tiers: Tiers) -> Panel { Panel.between(tiers, tiers) }
+pub fn Panel.still(tiers: Tiers) -> Panel {
+  claim result.starts_from(tiers) and result.ends_at(tiers)
+
+  Panel.between(tiers, tiers)
+}
 
 fn tone_mark(after: Tiers, tone: Size) -> ToneMark {
   if after.links.any(link => link.tone == tone) { return :linked }

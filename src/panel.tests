@@ -1,14 +1,9 @@
-import ./notation { word_of, written }
+import ./notation { panel_between, word_of, written }
 
 fn change(from: Str, to: Str) -> Text {
   before = word_of("a . b . c", from)
   after = word_of("a . b . c", to)
-  if after.start.links.has_all(before.start.links)
-      or before.start.links.has_all(after.start.links) {
-    return written(Panel.between(before.start, after.start), before.tone_labels)
-  }
-
-  panic("no rule both adds and removes links")
+  written(panel_between(before.start, after.start), before.tone_labels)
 }
 
 test "a panel marks new links, lost links, floating tones and deleted tones" {

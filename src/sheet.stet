@@ -28,7 +28,7 @@ pub fn draw(analysis: Analysis, columns: Columns?) -> Text {
   if analysis.title is some(title) { sheet.add_heading(title, :title) }
   for word in analysis.words {
     sheet.add_heading(word.title, :word)
-    sheet.add_word(word, derivation.derive(word), columns)
+    sheet.add_word(word, derivation.derive(word, analysis.rules), columns)
   }
 
   width = sheet.width + margin

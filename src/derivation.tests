@@ -1,0 +1,38 @@
+import ./notation { word_of, written }
+import ./patterns { SyllablePattern, ToneKind, TonePattern }
+import ./rule { Action }
+
+fn rule_for(label: Str, action: Action) -> Rule {
+  tones = TonePattern { kind: ToneKind { labels: [label] } }
+  Rule { name: none, wording: "as written", action, tones, syllables: SyllablePattern {} }
+}
+
+test "each rule starts from what the one before it left" {
+  word = word_of("a . b . c", "H:1 L:2 M")
+  spread = rule_for("H", :spread(:right, none))
+  steps = derive(word, [
+    spread,
+    spread,
+    rule_for("L", :detach(:all)),
+    spread,
+    rule_for("M", :link(:left)),
+    rule_for("L", :delete),
+  ])
+  expect steps.map(step => written(step.panel, word.tone_labels)) == [
+    "H:1 L:2 (M)",
+    "H:1,+2 L:2 (M)",
+    "H:1,2 L:2 (M)",
+    "H:1,2 (L):-2 (M)",
+    "H:1,2,+3 (L) (M)",
+    "H:1,2,3 (L) M:+3",
+    "H:1,2,3 [L] M:3",
+    "H:1,2,3 M:3",
+  ]
+}
+
+test "a caption names the rule, and says if it changed nothing" {
+  spread = rule_for("H", :spread(:right, none))
+  steps = derive(word_of("a . b", "H:1"), [Rule { ..spread, name: "Spreading" }, spread])
+  expect steps.map(step => "{step.heading}/{step.note}")
+    == ["Underlying/", "1. Spreading/as written", "Rule 2/does not apply", "Surface/"]
+}
