@@ -1,5 +1,6 @@
 // Reads the researcher's file. Each line begins with a keyword, and indentation means nothing.
 import unicode
+import ./grammar
 import ./rule { Rule }
 import ./word { Mistake, Syllable, Word }
 
@@ -55,9 +56,10 @@ fn Analysis.read_entry(edit self, keyword: Str, rest: Str) -> Expecting {
   match keyword {
     "word" if rest.is_empty() => fail Mistake { message: "this word needs a name" }
     "word" => return :sounds(rest)
+    "rule" => @rules.push(grammar.parse_rule(rest))
     "title" if @title is not none => fail Mistake { message: "there is a title already" }
     "title" => @title = rest
-    else => fail Mistake { message: "expected title or word, but found '{keyword}'" }
+    else => fail Mistake { message: "expected title, word or rule, but found '{keyword}'" }
   }
 
   :any_entry

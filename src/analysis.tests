@@ -60,5 +60,11 @@ test "each mistake is reported with its line" {
   expect refusal("word w\nsounds a\nword v") == "3: the word 'w' needs a tones line next"
   expect refusal("word w\nsounds a . . b") == "2: syllable 2 has no sounds"
   expect refusal("title a\ntitle b") == "2: there is a title already"
-  expect refusal("wrd w") == "1: expected title or word, but found 'wrd'"
+  expect refusal("wrd w") == "1: expected title, word or rule, but found 'wrd'"
+}
+
+test "rules keep their order, wherever they stand among the words" {
+  analysis = parse("rule A: delete H\nword w\nsounds a\ntones H\nrule B: delete L")
+  expect analysis.rules.map(rule => rule.name) == ["A", "B"]
+  expect refusal("\nrule A: link H") == "2: expected to after 'H', but the rule ends"
 }

@@ -35,6 +35,6 @@ pub fn derive(word: Word, rules: [Rule]) -> List<Step> {
 }
 
 fn rule_step(number: Int, rule: Rule, take panel: Panel, has_applied: Bool) -> Step {
-  heading = if rule.name is some(name) { "{number}. {name}" } else { "Rule {number}" }
+  heading = "{number}. {rule.name}"
   Step { heading, note: if has_applied { rule.wording } else { "does not apply" }, panel }
 }

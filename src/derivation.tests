@@ -4,7 +4,7 @@ import ./rule { Action }
 
 fn rule_for(label: Str, action: Action) -> Rule {
   tones = TonePattern { kind: ToneKind { labels: [label] } }
-  Rule { name: none, wording: "as written", action, tones, syllables: SyllablePattern {} }
+  Rule { name: "Test", wording: "as written", action, tones, syllables: SyllablePattern {} }
 }
 
 test "each rule starts from what the one before it left" {
@@ -34,5 +34,5 @@ test "a caption names the rule, and says if it changed nothing" {
   spread = rule_for("H", :spread(:right, none))
   steps = derive(word_of("a . b", "H:1"), [Rule { ..spread, name: "Spreading" }, spread])
   expect steps.map(step => "{step.heading}/{step.note}")
-    == ["Underlying/", "1. Spreading/as written", "Rule 2/does not apply", "Surface/"]
+    == ["Underlying/", "1. Spreading/as written", "2. Test/does not apply", "Surface/"]
 }

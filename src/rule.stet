@@ -8,7 +8,7 @@ pub type Action = link(from: Side) | spread(side: Side, limit: Size?) | detach(B
 
 // `wording` is the rule as the researcher wrote it, for its panels' captions.
 pub data Rule {
-  name: Text?,
+  name: Text,
   wording: Text,
   action: Action,
   tones: TonePattern,

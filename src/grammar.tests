@@ -1,0 +1,72 @@
+import ./notation { panel_between, word_of, written }
+
+// Applies a rule to a word of four syllables, and writes its panel.
+fn applied(wording: Str, tones: Str) -> Text {
+  word = word_of("t a . k a . b a . n a", tones)
+  after = parse_rule("Test: {wording}").apply(word, word.start)
+  written(panel_between(word.start, after), word.tone_labels)
+}
+
+test "link" {
+  expect applied("link tones to toneless syllables", "L H") == "L:+1 H:+2"
+  expect applied("link tones to toneless syllables from right", "L H") == "L:+3 H:+4"
+  expect applied("link tones to toneless syllables", "L H:3 L H") == "L:+1 H:3 L:+4 (H)"
+  expect applied("link tones to any syllable", "L:1-4 H L") == "L:1,2,3,4 H:+4 L:+4"
+  expect applied("link first tone to syllable 2", "L H") == "L:+2 (H)"
+  expect applied("link last H to penultimate syllable", "H H L") == "(H) H:+3 (L)"
+  expect applied("link H to final syllable", "H L:2") == "(H) L:2"
+  expect applied("link H to final syllable", "H:1") == "H:1"
+  expect applied("link linked H to final syllable", "H:1") == "H:1,+4"
+}
+
+test "spread" {
+  expect applied("spread H right", "H:1 L:3") == "H:1,+2,+3 L:3"
+  expect applied("spread H right", "H:1 L") == "H:1,+2,+3,+4 (L)"
+  expect applied("spread H right onto toneless syllables", "H:1 L:3") == "H:1,+2 L:3"
+  expect applied("spread H, L right by 1", "H:1 L:2 M:3") == "H:1,+2 L:2,+3 M:3"
+  expect applied("spread tones left onto noninitial syllables", "H:4") == "H:+2,+3,4"
+  expect applied("spread H right onto syllables without b, d", "H:1") == "H:1,+2"
+}
+
+test "detach" {
+  expect applied("detach L after H before H", "H:1 L:2 H:3 L:4") == "H:1 (L):-2 H:3 L:4"
+  expect applied("detach L from contour syllables", "H:1-2 L:2-3") == "H:1,2 L:-2,3"
+  expect applied("detach shared H from its first syllable", "H:1-3 H:4") == "H:-1,2,3 H:4"
+  expect applied("detach H from all but its last syllable", "H:1-3 H:4") == "H:-1,-2,3 H:4"
+  expect applied("detach H from syllables with b", "H:1-4") == "H:1,2,-3,4"
+}
+
+test "delete" {
+  expect applied("delete floating tones", "L H:1 L") == "[L] H:1 [L]"
+  expect applied("delete H after adjacent H", "H:1 H:2 H:4") == "H:1 [H]:-2 H:4"
+  expect applied("delete H after adjacent H", "H:1 H:2 H:3") == "H:1 [H]:-2 [H]:-3"
+  expect applied("delete final L after linked H", "L:1 H:2 L:3") == "L:1 H:2 [L]:-3"
+}
+
+table Faulty | wording: Str                 | message: Str {
+  empty      | ""                           | "expected link, spread, detach or delete, but the rule ends"
+  verb       | "move H"                     | "expected link, spread, detach or delete, but found 'move'"
+  no_tone    | "delete floating"            | "expected a tone such as H, or the word tones after 'floating', but the rule ends"
+  comma      | "delete H,"                  | "expected a tone such as H, or the word tones after 'delete', but found 'H,'"
+  misspelt   | "delete flaoting H"          | "expected the end of the rule after 'flaoting', but found 'H'"
+  no_side    | "spread H"                   | "expected left or right after 'H', but the rule ends"
+  zero       | "spread H left by 0"         | "expected a number from 1 up after 'by', but found '0'"
+  no_goal    | "link H"                     | "expected to after 'H', but the rule ends"
+  no_end     | "detach H from its syllable" | "expected first or last after 'its', but found 'syllable'"
+}
+
+test "a rule that can't be read says what was expected" {
+  faulty = each(Faulty.all)
+  _ = parse_rule("Test: {faulty.wording}") catch mistake {
+    expect mistake.message == faulty.message
+    return
+  }
+
+  expect false
+}
+
+test "a rule needs a name, and only its first colon ends that" {
+  expect parse_rule(each("delete H", ": delete H")) fails Mistake { .. }
+  rule = parse_rule("Long Fall : link L to syllables with a:")
+  expect rule.name == "Long Fall" and rule.syllables.tests == [:has_any(["a:"])]
+}
