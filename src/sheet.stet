@@ -5,7 +5,7 @@ import ./analysis { Analysis }
 import ./derivation { Step }
 import ./diagram { Levels }
 import ./ink { Point, Style }
-import ./layout { Layout }
+import ./layout { Layout, circle_radius }
 import ./measure { text_width }
 import ./word { Word }
 
@@ -17,6 +17,7 @@ const padding = 12
 const gap = 10
 const line_height = 16
 const least_panel_width = 176
+const key_entry_width = 124
 const usual_row_width = 1100
 
 // A sheet grows downward, and as wide as it has to.
@@ -25,11 +26,17 @@ type Sheet { marks: List<Html> = [], width: Int = 0, bottom: Int = margin }
 // Without `columns`, a row has as many panels as fit on a screen.
 pub fn draw(analysis: Analysis, columns: Columns?) -> Text {
   var sheet = Sheet {}
-  if analysis.title is some(title) { sheet.add_heading(title, :title) }
+  if analysis.title is some(title) {
+    sheet.add_heading(title, :title)
+    sheet.bottom += gap
+  }
+
   for word in analysis.words {
     sheet.add_heading(word.title, :word)
     sheet.add_word(word, derivation.derive(word, analysis.rules), columns)
   }
+
+  sheet.add_key()
 
   width = sheet.width + margin
   height = sheet.bottom + margin
@@ -66,7 +73,7 @@ fn Sheet.add_word(edit self, word: Word, steps: [Step], columns: Columns?) {
   width = inner_width + 2 * padding
   origin = Point { x: (width - left - right) / 2, y: 2 * padding + most_lines * line_height }
   height = origin.y + levels.bottom + padding
-  per_row = columns else max(1, usual_row_width / (width + gap))
+  per_row = columns else even_row_size(steps.size, width)
   var top = @bottom
   for at, step in steps {
     if at % per_row == 0 {
@@ -89,6 +96,38 @@ fn Sheet.add_word(edit self, word: Word, steps: [Step], columns: Columns?) {
   }
 
   @bottom += gap
+}
+
+// Uses as few rows as will fit, and evens them out, so that six panels aren't split five and one.
+fn even_row_size(panel_count: Size, panel_width: Int) -> Int {
+  most = max(1, usual_row_width / (panel_width + gap))
+  panel_count.ceil_div(panel_count.ceil_div(most))
+}
+
+fn Sheet.add_key(edit self) {
+  y = @bottom + circle_radius
+  start = Point { x: -circle_radius, y: 0 }
+  end = Point { x: circle_radius, y: 0 }
+  center = Point { x: 0, y: 0 }
+  entries = [
+    (ink.line(start, end, :added), "new link"),
+    (ink.line(start, end, :removed), "removed link"),
+    (ink.tone(center, "T", :floating, circle_radius), "floating tone"),
+    (ink.tone(center, "T", :deleted, circle_radius), "deleted tone"),
+  ]
+
+  for at, (sample, meaning) in entries {
+    x = margin + gutter + circle_radius + at * key_entry_width
+    label = ink.caption(Point { x: circle_radius + 7, y: 4 }, meaning, :note)
+    @marks.push("""
+      <g class="key" transform="translate({x} {y})">
+      {sample}{label}</g>
+
+      """)
+  }
+
+  @width = max(@width, margin + gutter + entries.size * key_entry_width)
+  @bottom = y + circle_radius
 }
 
 fn Sheet.add_tier_names(edit self, top: Int, levels: Levels) {

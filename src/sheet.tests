@@ -1,0 +1,26 @@
+const mende: Str = embed "../examples/mende.tiers"
+const downstep: Str = embed "../examples/downstep.tiers"
+
+// Counts the panels, dashed links, crosses, circles and struck tones, apart from those in the key.
+fn tally(source: Str) -> List<Int> {
+  svg = draw(analysis.parse(source), none)
+  (panels, _) = svg.cut_text(`<g class="key"`)
+  ["panel", "added", "cross", "floating", "deleted"].map(class => panels.count("class=\"{class}\""))
+}
+
+test "the examples have the marks that working them by hand gives" {
+  expect tally(mende) == [20, 12, 0, 13, 0]
+  expect tally(downstep) == [18, 5, 3, 7, 2]
+}
+
+test "rows are evened out, and a panel that's too wide gets its own" {
+  expect even_row_size(5, 176) == 5 and even_row_size(6, 176) == 3 and even_row_size(7, 176) == 4
+  expect even_row_size(3, 5000) == 1
+}
+
+test "the number of columns can be chosen" {
+  parsed = analysis.parse(mende)
+  expect draw(parsed, 1).count(">sounds</text>") == 20
+  expect draw(parsed, 5).count(">sounds</text>") == 4
+    and draw(parsed, 2).count(">sounds</text>") == 12
+}
