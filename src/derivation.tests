@@ -1,3 +1,5 @@
+import ./analysis
+import ./model { Model, RuleSample, WordSample }
 import ./notation { word_of, written }
 import ./patterns { SyllablePattern, ToneKind, TonePattern }
 import ./rule { Action }
@@ -35,4 +37,12 @@ test "a caption names the rule, and says if it changed nothing" {
   steps = derive(word_of("a . b", "H:1"), [Rule { ..spread, name: "Spreading" }, spread])
   expect steps.map(step => "{step.heading}/{step.note}")
     == ["Underlying/", "1. Spreading/as written", "2. Test/does not apply", "Surface/"]
+}
+
+test "every panel matches the plain model's" (sample: WordSample, rules: List<RuleSample>) {
+  model = Model.of(sample)
+  parsed = analysis.parse(model.source(rules))
+  word = parsed.words[0]
+  expect derive(word, parsed.rules).map(step => written(step.panel, word.tone_labels))
+    == model.panels(rules)
 }

@@ -63,7 +63,8 @@ pub fn spread(edit tiers: Tiers, tone: Size, side: Side, limit: Size, allowed: [
 
 // Links a tone to the first syllable, counting from one side, that's allowed and makes no crossing.
 pub fn link(edit tiers: Tiers, tone: Size, from: Side, allowed: [Bool]) {
-  require allowed.size == tiers.syllable_count and tiers.tones.has(tone)
+  require allowed.size == tiers.syllable_count
+  proved require tiers.tones.has(tone)
   claim tiers.tones == old tiers.tones and tiers.syllable_count == old tiers.syllable_count
   claim every other: Link {
     tiers.links.has(other)

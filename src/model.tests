@@ -1,0 +1,227 @@
+// A slow, plain version of the rules, written from README.md. It shares no code with the program.
+// Its words and rules are generated, and written out as a researcher would type them.
+
+pub type Label = h | l
+pub type Small = Int where 0 <= it <= 2
+pub type Direction = left | right
+
+// A tone's links start `advance` syllables after those of the tone before it end.
+pub data ToneSample { label: Label, advance: Small, link_count: Small }
+pub data WordSample { voiced_onsets: List<Bool>, tones: List<ToneSample> }
+
+pub type Condition = floating | linked | shared | initial | final | first | last
+pub type Context = after | before | after_adjacent | before_adjacent
+
+pub type Target =
+  | toneless
+  | toned
+  | contour
+  | initial
+  | noninitial
+  | final
+  | nonfinal
+  | penultimate
+  | second
+  | with_b
+  | without_b
+
+pub type Verb =
+  | link(Direction)
+  | spread(Direction, Small)  // 0 stands for no limit.
+  | detach
+  | detach_end(Direction, is_all_but: Bool)
+  | delete
+
+pub data RuleSample {
+  verb: Verb,
+  label: Label?,
+  condition: Condition?,
+  context: (Context, Label)?,
+  target: Target?,
+}
+
+data Tone { label: Label, links: List<Int> }
+pub type Model { voiced: List<Bool>, tones: List<Tone> }
+
+pub fn Model.of(sample: WordSample) -> Model {
+  voiced = [false] + sample.voiced_onsets.first_items(6)
+  var tones = List<Tone>(), at = 0
+  for tone in sample.tones.first_items(6) {
+    at += tone.advance
+    var links = List<Int>()
+    for syllable in at..min(at + tone.link_count, voiced.size) { links.push(syllable) }
+    at = links.last() else at
+    tones.push(Tone { label: tone.label, links })
+  }
+
+  Model { voiced, tones }
+}
+
+pub fn Model.source(self, rules: [RuleSample]) -> Text {
+  sounds = @voiced.map(is_voiced => if is_voiced { "b a" } else { "a" }).join(" . ")
+  tones = @tones.map(tone => with_places(tone.label.name, tone.links.map(at => "{at + 1}")))
+  rule_lines = rules.map(rule => "rule R: {rule.wording()}\n").join("")
+  "word w\nsounds {sounds}\ntones {tones.join(" ")}\n{rule_lines}"
+}
+
+fn with_places(name: Str, places: [Text]) -> Text {
+  if places.is_empty() { copy name } else { "{name}:{places.join(",")}" }
+}
+
+fn RuleSample.wording(self) -> Text {
+  var tones = "{@condition?.name else ""} {@label?.name else "tones"}"
+  if @context is some((context, label)) {
+    tones += " {context.name.replace("_", " ")} {label.name}"
+  }
+
+  syllables = match @target {
+    none => "syllables"
+    some(:second) => "syllable 2"
+    some(:with_b) => "syllables with b"
+    some(:without_b) => "syllables without b"
+    some(other) => "{other.name} syllables"
+  }
+
+  match @verb {
+    :link(from) => "link {tones} to {syllables} from {from.name}"
+    :spread(way, 0) => "spread {tones} {way.name} onto {syllables}"
+    :spread(way, limit) => "spread {tones} {way.name} by {limit} onto {syllables}"
+    :detach => "detach {tones} from {syllables}"
+    :detach_end(end, is_all_but) => "detach {tones} from {if is_all_but { "all but" } else { "" }} its {if end == :left { "first" } else { "last" }} {syllables}"
+    :delete => "delete {tones}"
+  }
+}
+
+fn Model.fits(self, rule: RuleSample, at: Int) -> Bool {
+  tone = @tones[at]
+  if rule.label is some(label) and label != tone.label { return false }
+  if rule.verb is :link(_)
+      and rule.condition is not some(:linked | :shared)
+      and tone.links.size > 0 {
+    return false
+  }
+
+  if rule.context is some((context, label)) {
+    other = @tones.get(if context is :after | :after_adjacent { at - 1 } else { at + 1 })
+      else return false
+    is_near = tone.links.any(a => other.links.any(b => (a - b).abs() <= 1))
+    if other.label != label or (context is :after_adjacent | :before_adjacent and not is_near) {
+      return false
+    }
+  }
+
+  match rule.condition {
+    some(:floating) => tone.links.size == 0
+    some(:linked) => tone.links.size > 0
+    some(:shared) => tone.links.size > 1
+    some(:initial) => at == 0
+    some(:final) => at + 1 == @tones.size
+    else => true
+  }
+}
+
+fn Model.accepts(self, target: Target?, syllable: Int) -> Bool {
+  if not (0 <= syllable < @voiced.size) { return false }
+  load = @tones.count(tone => tone.links.has(syllable))
+  match (target else return true) {
+    :toneless => load == 0
+    :toned => load > 0
+    :contour => load > 1
+    :initial => syllable == 0
+    :noninitial => syllable != 0
+    :final => syllable + 1 == @voiced.size
+    :nonfinal => syllable + 1 != @voiced.size
+    :penultimate => syllable + 2 == @voiced.size
+    :second => syllable == 1
+    :with_b => @voiced[syllable]
+    :without_b => not @voiced[syllable]
+  }
+}
+
+// Adds the link, and keeps it if the links, read tone by tone, still never step backward.
+fn Model.try_link(edit self, at: Int, syllable: Int) -> Bool {
+  var tones = @tones
+  tones[at].links.push_unique(syllable)
+  tones[at].links.sort()
+  if not tones.flat_map(tone => tone.links).is_sorted() { return false }
+  @tones = tones
+  true
+}
+
+fn counted_from(side: Direction, count: Int) -> List<Int> {
+  List.filled_by(count, at => if side == :left { at } else { count - 1 - at })
+}
+
+// Applies a rule, and returns its panel in the notation of notation.tests.
+pub fn Model.apply(edit self, rule: RuleSample) -> Text {
+  before = copy self
+  var picked = counted_from(:left, @tones.size).filter(at => before.fits(rule, at))
+  if rule.condition == :first { picked = copy picked.first_items(1) }
+  if rule.condition == :last { picked = copy picked.last_items(1) }
+  if rule.verb is :link(:right) { picked.reverse() }
+  for at in picked {
+    links = before.tones[at].links
+    accepted = links.filter(syllable => before.accepts(rule.target, syllable))
+    match rule.verb {
+      :link(from) => for syllable in counted_from(from, @voiced.size) {
+        if @accepts(rule.target, syllable) and @try_link(at, syllable) { break }
+      }
+      :spread(way, limit) => for step in 1..=if limit == 0 { 99 } else { limit } {
+        if links.is_empty() { break }
+        syllable = if way == :left { links[0] - step } else { links[links.size - 1] + step }
+        if not before.accepts(rule.target, syllable) or not @try_link(at, syllable) { break }
+      }
+      :detach => @tones[at].links.retain(syllable => not accepted.has(syllable))
+      :detach_end(end, is_all_but) => {
+        edge = if end == :left { accepted.first() } else { accepted.last() }
+        @tones[at].links.retain(
+          syllable => not accepted.has(syllable) or (syllable == edge) == is_all_but
+        )
+      }
+      :delete => @tones[at].links.clear()
+    }
+  }
+
+  deleted = if rule.verb is :delete { picked } else { [] }
+  panel = @written(before, deleted)
+  for at in deleted.reversed() { _ = @tones.remove(at) }
+  panel
+}
+
+pub fn Model.still(self) -> Text { @written(self, []) }
+
+fn Model.written(self, before: Model, deleted: [Int]) -> Text {
+  var entries = List<Text>()
+  for at, tone in @tones {
+    var places = List<Text>()
+    for syllable in 0..@voiced.size {
+      match (before.tones[at].links.has(syllable), tone.links.has(syllable)) {
+        (true, true) => places.push("{syllable + 1}")
+        (false, true) => places.push("+{syllable + 1}")
+        (true, false) => places.push("-{syllable + 1}")
+        (false, false) => {}
+      }
+    }
+
+    label = tone.label.name
+    name = if deleted.has(at) {
+      "[{label}]"
+    } else if tone.links.is_empty() {
+      "({label})"
+    } else {
+      copy label
+    }
+
+    entries.push(with_places(name, places))
+  }
+
+  entries.join(" ")
+}
+
+// Returns every panel of the word's analysis.
+pub fn Model.panels(take self, rules: [RuleSample]) -> List<Text> {
+  var model = self
+  var panels: List<Text> = [model.still()]
+  for rule in rules { panels.push(model.apply(rule)) }
+  panels + [model.still()]
+}
