@@ -1,7 +1,7 @@
 // A slow, plain version of the rules, written from README.md. It shares no code with the program.
 // Its words and rules are generated, and written out as a researcher would type them.
 
-pub type Label = h | l
+pub type Label = h | l | extra_low
 pub type Small = Int where 0 <= it <= 2
 pub type Direction = left | right
 
