@@ -4,7 +4,7 @@
 // Positions are in pixels from the center of the first syllable.
 import ./measure { text_width }
 import ./panel { Panel }
-import ./spacing { Spacing, ToneRow }
+import ./spacing { Spacing, ToneRow, are_apart }
 import ./word { Word }
 
 pub const font_size = 18
@@ -18,7 +18,24 @@ pub type Layout {
   pub readonly tone_centers: List<List<Int>>,  // There's a list for each panel.
 }
 
+// Whether each shared tone is midway between its first and last syllables.
+spec fn are_centered(centers: [Int], panel: Panel, half_pitch: Int) -> Bool {
+  centers.size == panel.tones.size and every at, tone in panel.tones {
+    every first: Size, last: Size {
+      if panel.shares(tone.number, first, last) { centers[at] == (first + last) * half_pitch }
+    }
+  }
+}
+
 pub fn Layout.of(word: Word, panels: [Panel]) -> Layout {
+  claim result.tone_centers.size == panels.size
+  claim every at, centers in result.tone_centers {
+    are_centered(centers, panels[at], result.spacing.half_pitch)
+  }
+
+  // Tones stand in order, and not even their circles touch.
+  claim every centers in result.tone_centers { are_apart(centers, 2 * result.tone_radius + 1) }
+
   var tone_radius = circle_radius, half_sound = 9, most_sounds = 1
   for label in word.tone_labels {
     tone_radius = max(tone_radius, text_width(label, font_size) / 2 + 4)
@@ -34,7 +51,13 @@ pub fn Layout.of(word: Word, panels: [Panel]) -> Layout {
   half_slot = tone_radius + 2
   rows = panels.map(ToneRow.of)
   var half_pitch = max(half_slot, most_sounds * half_sound + gap_between_syllables / 2)
-  for row in rows {
+  for at, row in rows {
+    invariant every wider: Int {
+      every done in 0..at {
+        if wider >= half_pitch { rows[done].fits(wider, half_slot) }
+      }
+    }
+
     half_pitch = max(half_pitch, row.least_half_pitch(half_slot))
   }
 
@@ -46,6 +69,12 @@ pub fn Layout.of(word: Word, panels: [Panel]) -> Layout {
 pub fn Layout.syllable_center(self, syllable: Size) -> Int { 2 * syllable * @spacing.half_pitch }
 
 pub fn Layout.sound_centers(self, syllable: Size, sound_count: Size) -> List<Int> {
+  // A syllable's sounds are mirrored about its center.
+  claim result.size == sound_count
+  claim every at in 0..sound_count {
+    result[at] + result[sound_count - 1 - at] == 2 * @syllable_center(syllable)
+  }
+
   first = @syllable_center(syllable) - (sound_count - 1) * @half_sound
   List.filled_by(sound_count, at => first + 2 * at * @half_sound)
 }

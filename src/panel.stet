@@ -105,6 +105,31 @@ pub fn Panel.still(tiers: Tiers) -> Panel {
   Panel.between(tiers, tiers)
 }
 
+// Whether a tone has lines to more than one syllable, and these are the first and the last.
+pub spec fn Panel.shares(self, tone: Size, first: Size, last: Size) -> Bool {
+  first < last
+    and @lines.has(Link { tone, syllable: first })
+    and @lines.has(Link { tone, syllable: last })
+    and every link, _ in @lines {
+      if link.tone == tone { first <= link.syllable <= last }
+    }
+}
+
+// Returns the first and last syllables that a tone's lines reach, crossed out or not.
+pub fn Panel.span(self, tone: Size) -> (Size, Size)? {
+  claim (result is none) == every link, _ in @lines { link.tone != tone }
+  claim if result is some((first, last)) {
+    @lines.has(Link { tone, syllable: first })
+      and @lines.has(Link { tone, syllable: last })
+      and every link, _ in @lines {
+        if link.tone == tone { first <= link.syllable <= last }
+      }
+  }
+
+  syllables = @lines.filter_map((link, _) => if link.tone == tone { link.syllable } else { none })
+  (try syllables.min(), try syllables.max())
+}
+
 fn tone_mark(after: Tiers, tone: Size) -> ToneMark {
   if after.links.any(link => link.tone == tone) { return :linked }
   if after.tones.has(tone) { :floating } else { :deleted }

@@ -14,12 +14,66 @@ pub data Spacing {
 // and last syllables that its lines reach, so it counts half pitches.
 data Cluster { first: Int, last: Int, anchor: Int }
 
-pub type ToneRow { size: Size, clusters: List<Cluster> }
+pub type ToneRow { pub readonly size: Size, clusters: List<Cluster> }
+  claim every cluster in @clusters { 0 <= cluster.first <= cluster.last < @size }
+  claim every at in 1..@clusters.size {
+    @clusters[at - 1].last < @clusters[at].first and @clusters[at - 1].anchor < @clusters[at].anchor
+  }
+
+spec fn has_room(left: Cluster, right: Cluster, half_pitch: Int, half_slot: Int) -> Bool {
+  (right.first + right.last - left.first - left.last) * half_slot
+    <= (right.anchor - left.anchor) * half_pitch
+}
+
+pub spec fn ToneRow.fits(self, half_pitch: Int, half_slot: Int) -> Bool {
+  every at in 1..@clusters.size {
+    has_room(@clusters[at - 1], @clusters[at], half_pitch, half_slot)
+  }
+}
+
+pub spec fn are_apart(centers: [Int], distance: Int) -> Bool {
+  every at in 1..centers.size { centers[at] - centers[at - 1] >= distance }
+}
+
+// Whether the tone at this position has a cluster to itself, with this anchor.
+pub spec fn ToneRow.is_alone(self, at: Int, anchor: Int) -> Bool {
+  any cluster in @clusters {
+    cluster.first == at and cluster.last == at and cluster.anchor == anchor
+  }
+}
 
 // Crossed-out lines count too, so a tone stays where it was in the panel that detaches it.
 pub fn ToneRow.of(panel: Panel) -> ToneRow {
+  claim result.size == panel.tones.size
+  claim every at, tone in panel.tones {
+    every first: Size, last: Size {
+      if panel.shares(tone.number, first, last) { result.is_alone(at, first + last) }
+    }
+  }
+
   var clusters = List<Cluster>()
   for at, tone in panel.tones {
+    invariant every cluster in clusters { 0 <= cluster.first <= cluster.last < at }
+    invariant every k in 1..clusters.size {
+      clusters[k - 1].last < clusters[k].first and clusters[k - 1].anchor < clusters[k].anchor
+    }
+
+    invariant if clusters.last() is some(previous) {
+      every link, _ in panel.lines {
+        if link.tone > panel.tones[previous.last].number { previous.anchor <= 2 * link.syllable }
+      }
+    }
+
+    invariant every done in 0..at {
+      every first: Size, last: Size {
+        if panel.shares(panel.tones[done].number, first, last) {
+          any cluster in clusters {
+            cluster.first == done and cluster.last == done and cluster.anchor == first + last
+          }
+        }
+      }
+    }
+
     anchor = anchor_of(panel, tone.number) else continue
     if clusters.last() is some(previous) and previous.anchor == anchor {
       clusters[clusters.size - 1].last = at
@@ -32,21 +86,29 @@ pub fn ToneRow.of(panel: Panel) -> ToneRow {
 }
 
 fn anchor_of(panel: Panel, tone: Size) -> Int? {
-  var span: (Size, Size)? = none
-  for link, _ in panel.lines {
-    if link.tone != tone { continue }
-    (first, last) = span else (link.syllable, link.syllable)
-    span = (min(first, link.syllable), max(last, link.syllable))
-  }
-
-  span.map(((first, last)) => first + last)
+  (first, last) = try panel.span(tone)
+  first + last
 }
 
 // Returns how close the syllables can be while every cluster is centered, with room for the
 // floating tones between them.
 pub fn ToneRow.least_half_pitch(self, half_slot: Int) -> Int {
+  claim result >= half_slot
+  claim every half_pitch: Int {
+    if half_pitch >= result { @fits(half_pitch, half_slot) }
+  }
+
   var least = half_slot
   for at in 1..@clusters.size {
+    invariant least >= half_slot
+    invariant every half_pitch: Int {
+      every done in 1..at {
+        if half_pitch >= least {
+          has_room(@clusters[done - 1], @clusters[done], half_pitch, half_slot)
+        }
+      }
+    }
+
     left = @clusters[at - 1]
     right = @clusters[at]
     needed = (right.first + right.last - left.first - left.last) * half_slot
@@ -58,6 +120,20 @@ pub fn ToneRow.least_half_pitch(self, half_slot: Int) -> Int {
 
 // Returns the position of each tone's center.
 pub fn ToneRow.place(self, syllable_count: Size, spacing: Spacing) -> List<Int> {
+  proved require @fits(spacing.half_pitch, spacing.half_slot)
+
+  // Tones stand in order, and never overlap.
+  claim result.size == @size and are_apart(result, 2 * spacing.half_slot)
+  claim every at in 0..@size {
+    every anchor: Int {
+      if @is_alone(at, anchor) { result[at] == anchor * spacing.half_pitch }
+    }
+  }
+
+  claim every cluster in @clusters {
+    result[cluster.first] + result[cluster.last] == 2 * cluster.anchor * spacing.half_pitch
+  }
+
   word_end = 2 * (syllable_count - 1) * spacing.half_pitch
   slot = 2 * spacing.half_slot
   var centers = List<Int>()
@@ -67,7 +143,20 @@ pub fn ToneRow.place(self, syllable_count: Size, spacing: Spacing) -> List<Int> 
     return centers
   }
 
-  for cluster in @clusters {
+  for at, cluster in @clusters {
+    invariant are_apart(centers, slot)
+    invariant centers.size == if at == 0 { 0 } else { @clusters[at - 1].last + 1 }
+    invariant if at > 0 {
+      done = @clusters[at - 1]
+      centers[done.last]
+        == done.anchor * spacing.half_pitch + (done.last - done.first) * spacing.half_slot
+    }
+
+    invariant every done in @clusters[..at] {
+      done.last < centers.size
+        and centers[done.first] + centers[done.last] == 2 * done.anchor * spacing.half_pitch
+    }
+
     start = cluster.anchor * spacing.half_pitch - (cluster.last - cluster.first) * spacing.half_slot
     floating = cluster.first - centers.size
     if centers.last() is some(previous) {
@@ -91,10 +180,18 @@ pub fn ToneRow.place(self, syllable_count: Size, spacing: Spacing) -> List<Int> 
 // Floating tones at a word's edge use the room that's over the word, up to a syllable each. If it's
 // too little, they hang over the edge.
 fn floating_step(room: Int, steps: Int, spacing: Spacing) -> Int {
+  claim result >= 2 * spacing.half_slot
+
   if steps <= 0 { return 2 * spacing.half_slot }
   (room / steps).clamp(2 * spacing.half_slot, 2 * spacing.half_pitch)
 }
 
 fn add_run(edit centers: List<Int>, start: Int, step: Int, count: Int) {
+  require count >= 0
+  claim centers.size == old centers.size + count and centers[..old centers.size] == old centers
+  claim every at in old centers.size..centers.size {
+    centers[at] == start + (at - old centers.size) * step
+  }
+
   for at in 0..count { centers.push(start + at * step) }
 }
