@@ -1,5 +1,5 @@
 import ./analysis
-import ./model { Model, RuleSample, WordSample }
+import ./model { Direction, Model, RuleSample, Target, ToneSample, Verb, WordSample }
 import ./notation { word_of, written }
 import ./patterns { SyllablePattern, ToneKind, TonePattern }
 import ./rule { Action }
@@ -39,10 +39,33 @@ test "a caption names the rule, and says if it changed nothing" {
     == ["Underlying/", "1. Spreading/as written", "2. Test/does not apply", "Surface/"]
 }
 
-test "every panel matches the plain model's" (sample: WordSample, rules: List<RuleSample>) {
+fn check_against_model(sample: WordSample, rules: [RuleSample]) {
   model = Model.of(sample)
   parsed = analysis.parse(model.source(rules))
   word = parsed.words[0]
   expect derive(word, parsed.rules).map(step => written(step.panel, word.tone_labels))
     == model.panels(rules)
+}
+
+test "every panel matches the plain model's" (sample: WordSample, rules: List<RuleSample>) {
+  check_against_model(sample, rules)
+}
+
+// Generated rules seldom move several tones at once, which is where their order matters.
+test "a rule for all tones matches the plain model's, on small words" {
+  side = each(Direction.all)
+  verbs: List<Verb> = [:link(side), :spread(side, 0), :spread(side, 1), :detach_end(side, true)]
+  target: Target? = each(none, :toneless, :contour, :nonfinal)
+  rule = RuleSample { verb: verbs[each(0..4)], label: none, condition: none, context: none, target }
+  shapes = List.filled_by(6, at => ToneSample { label: :h, advance: at % 2, link_count: at / 2 })
+  for first in shapes {
+    for second in shapes {
+      for third in shapes {
+        check_against_model(
+          WordSample { voiced_onsets: [false, true, false], tones: [first, second, third] },
+          [rule],
+        )
+      }
+    }
+  }
 }
