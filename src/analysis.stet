@@ -66,3 +66,21 @@ fn Analysis.read_entry(edit self, keyword: Str, rest: Str) -> Expecting {
 }
 
 fn lacks(title: Str, keyword: Str) -> Text { "the word '{title}' needs a {keyword} line next" }
+
+// A misspelled tone reads as a label, and its rule then never applies. That's only worth a warning,
+// since one set of rules may be tried on different words.
+pub fn Analysis.warnings(self) -> List<Text> {
+  known = Set.of(@words.flat_map(word => word.tone_labels))
+  var warnings = List<Text>()
+  for rule in @rules {
+    for kind in [rule.tones.kind] + rule.tones.neighbors.map(neighbor => neighbor.kind) {
+      if not kind.labels.is_empty() and not kind.labels.any(label => known.has(label)) {
+        warnings.push(
+          "the rule '{rule.name}' needs the tone {kind.labels.join(" or ")}, which no word has"
+        )
+      }
+    }
+  }
+
+  warnings
+}

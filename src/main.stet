@@ -37,6 +37,8 @@ fn run(options: Options) {
     fail Failure.bad_analysis("line {number}: {message}")
   }
 
+  for warning in parsed.warnings() { io.print_error("tiers: warning: {warning}") }
+
   svg = sheet.draw(parsed, options.columns)
   io.save_or_print(output, add => add(svg)) catch e { fail Failure.write_failed("{e}") }
 }

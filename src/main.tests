@@ -47,3 +47,15 @@ test "a bad command line exits with 2, and a failed save with 3" with scenarios 
     expect run_command("in -o nowhere/out.svg").exit_code == 3
   })
 }
+
+test "a rule about a tone that no word has is drawn, with a warning" with scenarios {
+  with_tool(() => {
+    rules = "rule A: delete h\nrule B: delete H,M\nrule C: delete tones after M,X\n"
+    expect run_command("-o out.svg", input: "{source}{rules}") == CommandResult {
+      stderr: "tiers: warning: the rule 'A' needs the tone h, which no word has\n"
+        + "tiers: warning: the rule 'C' needs the tone M or X, which no word has\n",
+    }
+
+    expect (read_file("out.svg") else "").contains("3. C")
+  })
+}
