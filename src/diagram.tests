@@ -26,6 +26,7 @@ test "a deleted tone is struck through, and isn't circled" {
   expect not svg.contains("<circle")
 }
 
-test "a floating tone with a long label gets an oval" {
-  expect drawn("H*+L", "H*+L").count("<ellipse") == 1
+test "a floating tone with a long label gets an oval, and its short neighbor a circle" {
+  svg = drawn("H*+L L", "H*+L L")
+  expect svg.count("<ellipse") == 1 and svg.count("<circle") == 1
 }

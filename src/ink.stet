@@ -1,7 +1,7 @@
 // The marks that a figure is made of. They're styled by attributes and not by CSS, which several of
 // the programs that put an SVG in a paper ignore.
 import markup
-import ./layout { circle_radius, font_size }
+import ./layout { circle_radius, font_size, label_radius }
 import ./panel { LineMark, ToneMark }
 
 pub data Point { x: Int, y: Int }
@@ -32,7 +32,8 @@ fn cross_on(from: Point, to: Point) -> Html {
     """
 }
 
-pub fn tone(center: Point, label: Str, mark: ToneMark, radius: Int) -> Html {
+pub fn tone(center: Point, label: Str, mark: ToneMark) -> Html {
+  radius = label_radius(label)
   Point { x, y } = center
   decoration: Html = match mark {
     :linked => ""

@@ -14,9 +14,12 @@ const gap_between_syllables = 14
 pub type Layout {
   spacing: Spacing,
   half_sound: Int,
-  pub readonly tone_radius: Int,  // It's more than `circle_radius` if a label is too long for that.
+  tone_radius: Int,                            // This is that of the word's longest label.
   pub readonly tone_centers: List<List<Int>>,  // There's a list for each panel.
 }
+
+// Returns half the width of the ring around a floating tone. A long label stretches it to an oval.
+pub fn label_radius(label: Str) -> Int { max(circle_radius, text_width(label, font_size) / 2 + 4) }
 
 // Whether each shared tone is midway between its first and last syllables.
 spec fn are_centered(centers: [Int], panel: Panel, half_pitch: Int) -> Bool {
@@ -37,9 +40,7 @@ pub fn Layout.of(word: Word, panels: [Panel]) -> Layout {
   claim every centers in result.tone_centers { are_apart(centers, 2 * result.tone_radius + 1) }
 
   var tone_radius = circle_radius, half_sound = 9, most_sounds = 1
-  for label in word.tone_labels {
-    tone_radius = max(tone_radius, text_width(label, font_size) / 2 + 4)
-  }
+  for label in word.tone_labels { tone_radius = max(tone_radius, label_radius(label)) }
 
   for syllable in word.syllables {
     most_sounds = max(most_sounds, syllable.sounds.size)

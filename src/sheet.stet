@@ -112,8 +112,8 @@ fn Sheet.add_key(edit self) {
   entries = [
     (ink.line(start, end, :added), "new link"),
     (ink.line(start, end, :removed), "removed link"),
-    (ink.tone(center, "T", :floating, circle_radius), "floating tone"),
-    (ink.tone(center, "T", :deleted, circle_radius), "deleted tone"),
+    (ink.tone(center, "T", :floating), "floating tone"),
+    (ink.tone(center, "T", :deleted), "deleted tone"),
   ]
 
   for at, (sample, meaning) in entries {
