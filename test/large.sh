@@ -1,0 +1,40 @@
+#!/bin/sh
+# Runs a large word list, and one very long word, through the built program.
+set -eu
+
+# Prints an analysis with $1 words. Each has $2 syllables, and tones that alternate H L.
+analysis() {
+  echo 'rule Association: link tones to toneless syllables'
+  echo 'rule Doubling: spread H right by 1'
+  echo 'rule Delinking: detach L from contour syllables'
+  echo 'rule Erasure: delete floating tones'
+  awk -v words="$1" -v syllables="$2" 'BEGIN {
+    for (word = 1; word <= words; word++) {
+      printf "word %d\nsounds t a", word
+      for (i = 1; i < syllables; i++) printf " . t a"
+      printf "\ntones"
+      for (i = 0; i < syllables / 2; i++) printf " H L"
+      print ""
+    }
+  }'
+}
+
+expect_count() {
+  count=$(grep -c "class=\"$1\"" sheet.svg)
+  [ "$count" = "$2" ] || { echo "expected $2 marks of class $1, but found $count"; exit 1; }
+}
+
+# Each pair of syllables gains three links, and loses one link and its L. The key has one more of
+# each mark.
+check_sheet() {
+  analysis "$1" "$2" | "$PROGRAM" -o sheet.svg
+  pairs=$(($1 * $2 / 2))
+  expect_count panel $((6 * $1))
+  expect_count added $((3 * pairs + 1))
+  expect_count cross $((pairs + 1))
+  expect_count deleted $((pairs + 1))
+  [ "$(tail -n 1 sheet.svg)" = '</svg>' ]
+}
+
+check_sheet 2000 4
+check_sheet 1 4000
