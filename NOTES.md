@@ -16,3 +16,19 @@
    links are crossed out, and tones that are left unattached are circled.
 5. A rule changes only the tones that it names.
 6. A shared tone sits centered over its syllables, and a syllable over its sounds.
+
+## Other rules that a user would notice
+- A rule picks all of its tones before it changes any, so `delete H after H` leaves one H of three.
+- A rule judges syllables as they were before it, except that `link` looks again for each tone.
+- A rule that changes nothing still gets its panel, which says "does not apply".
+- A rule about a tone that no word has gets a warning, and the sheet is still drawn.
+- A word's syllables are evenly spaced, and they and its sounds stand still from panel to panel.
+  Only tones move.
+- A tone is centered over its crossed-out lines too, so it moves only in the panel after it's cut.
+- A deleted tone is struck through in its rule's panel, and isn't in later ones.
+- A floating tone whose label is too long for a circle gets an oval.
+- Labels and sounds are case-sensitive, and an accented letter matches however it's encoded.
+- In a rule, the grammar's own words, such as `final` or `tones`, are never taken as a tone's label
+  where they could be read as grammar.
+- The sheet is never saved over the named analysis file, and a run that fails leaves an old sheet as
+  it was.
