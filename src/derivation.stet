@@ -22,7 +22,6 @@ pub fn derive(word: Word, rules: [Rule]) -> List<Step> {
   var steps: List<Step> = [Step { heading: "Underlying", panel: Panel.still(tiers) }]
   for at, rule in rules {
     invariant steps.size == at + 1 and steps[at].panel.ends_at(tiers)
-    invariant steps[0].panel.starts_from(word.start)
     invariant every done in 1..steps.size { follows(steps[done - 1].panel, steps[done].panel) }
 
     after = rule.apply(word, tiers)

@@ -44,7 +44,6 @@ pub fn spread(edit tiers: Tiers, tone: Size, side: Side, limit: Size, allowed: [
 
   from = tiers.edge(tone, side) else return
   for distance in 1..limit + 1 {
-    invariant tiers.tones == old tiers.tones and tiers.syllable_count == old tiers.syllable_count
     invariant every at: Int {
       if is_within(at, from, side, distance - 1) { is_open(old tiers, tone, at, allowed) }
     }

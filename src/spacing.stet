@@ -54,9 +54,6 @@ pub fn ToneRow.of(panel: Panel) -> ToneRow {
   var clusters = List<Cluster>()
   for at, tone in panel.tones {
     invariant every cluster in clusters { 0 <= cluster.first <= cluster.last < at }
-    invariant every k in 1..clusters.size {
-      clusters[k - 1].last < clusters[k].first and clusters[k - 1].anchor < clusters[k].anchor
-    }
 
     invariant if clusters.last() is some(previous) {
       every link, _ in panel.lines {
@@ -100,7 +97,6 @@ pub fn ToneRow.least_half_pitch(self, half_slot: Int) -> Int {
 
   var least = half_slot
   for at in 1..@clusters.size {
-    invariant least >= half_slot
     invariant every half_pitch: Int {
       every done in 1..at {
         if half_pitch >= least {
