@@ -79,9 +79,9 @@ Proved, for every word and rule that the program finishes:
   syllables that it has lines to, and a syllable is centered over its sounds.
 
 Only tested:
-- Reading the file, which tones and syllables a rule picks, the order in which tones take their
-  turns, and which links `detach` and `delete` remove. Whole analyses are compared with a separate,
-  plain model of the rules.
+- Reading the file, which tones and syllables a rule picks, that rules and tones take their turns
+  in the right order and with the direction and limit that were written, and which links `detach`
+  and `delete` remove. Whole analyses are compared with a separate, plain model of the rules.
 - That the SVG shows those panels and that layout, that a contour's tones are centered together,
   and that syllables and sounds keep their order with no lines crossing between them. The tests read
   the SVG back, and compare it with the model.

@@ -67,7 +67,12 @@ pub fn Layout.of(word: Word, panels: [Panel]) -> Layout {
   Layout { spacing, half_sound, tone_radius, tone_centers }
 }
 
-pub fn Layout.syllable_center(self, syllable: Size) -> Int { 2 * syllable * @spacing.half_pitch }
+pub fn Layout.syllable_center(self, syllable: Size) -> Int {
+  // The claim that tones are centered counts on syllables being here.
+  claim result == (syllable + syllable) * @spacing.half_pitch
+
+  2 * syllable * @spacing.half_pitch
+}
 
 pub fn Layout.sound_centers(self, syllable: Size, sound_count: Size) -> List<Int> {
   // A syllable's sounds are mirrored about its center.
