@@ -1,5 +1,5 @@
 import ./analysis
-import ./model { Direction, Model, RuleSample, Target, ToneSample, Verb, WordSample }
+import ./model { Direction, Model, RuleSample, Shape, Target, ToneSample, Verb, WordSample }
 import ./notation { word_of, written }
 import ./patterns { SyllablePattern, ToneKind, TonePattern }
 import ./rule { Action }
@@ -57,12 +57,13 @@ test "a rule for all tones matches the plain model's, on small words" {
   verbs: List<Verb> = [:link(side), :spread(side, 0), :spread(side, 1), :detach_end(side, true)]
   target: Target? = each(none, :toneless, :contour, :nonfinal)
   rule = RuleSample { verb: verbs[each(0..4)], label: none, condition: none, context: none, target }
-  shapes = List.filled_by(6, at => ToneSample { label: :h, advance: at % 2, link_count: at / 2 })
+  shapes =
+    List.filled_by(8, at => ToneSample { label: :h, advance: at % 2, shape: Shape.all[at / 2] })
   for first in shapes {
     for second in shapes {
       for third in shapes {
         check_against_model(
-          WordSample { voiced_onsets: [false, true, false], tones: [first, second, third] },
+          WordSample { syllables: [[:a], [:a], [:b, :a], [:a]], tones: [first, second, third] },
           [rule],
         )
       }

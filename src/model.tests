@@ -5,9 +5,22 @@ pub type Label = h | l | extra_low
 pub type Small = Int where 0 <= it <= 2
 pub type Direction = left | right
 
+// One sound is wide, and has another's name inside its own.
+pub type Sound = a | b | ngmb
+pub type Sounds = List<Sound> where 1 <= it.size <= 3
+pub type Syllables = List<Sounds> where 1 <= it.size <= 7
+
+pub table Shape | offsets: List<Int> {
+  floating      | []
+  single        | [0]
+  double        | [0, 1]
+  skipping      | [0, 2]
+  lopsided      | [0, 1, 3]
+}
+
 // A tone's links start `advance` syllables after those of the tone before it end.
-pub data ToneSample { label: Label, advance: Small, link_count: Small }
-pub data WordSample { voiced_onsets: List<Bool>, tones: List<ToneSample> }
+pub data ToneSample { label: Label, advance: Small, shape: Shape }
+pub data WordSample { syllables: Syllables, tones: List<ToneSample> }
 
 pub type Condition = floating | linked | shared | initial | final | first | last
 pub type Context = after | before | after_adjacent | before_adjacent
@@ -41,27 +54,28 @@ pub data RuleSample {
 }
 
 data Tone { label: Label, links: List<Int> }
-pub type Model { voiced: List<Bool>, tones: List<Tone> }
+pub type Model { syllables: Syllables, tones: List<Tone> }
 
 pub fn Model.of(sample: WordSample) -> Model {
-  voiced = [false] + sample.voiced_onsets.first_items(6)
   var tones = List<Tone>(), at = 0
   for tone in sample.tones.first_items(6) {
     at += tone.advance
-    var links = List<Int>()
-    for syllable in at..min(at + tone.link_count, voiced.size) { links.push(syllable) }
+    links = tone.shape.offsets.map(offset => at + offset).filter(to => to < sample.syllables.size)
     at = links.last() else at
     tones.push(Tone { label: tone.label, links })
   }
 
-  Model { voiced, tones }
+  Model { syllables: sample.syllables, tones }
+}
+
+pub fn Model.sounds(self) -> Text {
+  @syllables.map(sounds => sounds.map(sound => sound.name).join(" ")).join(" . ")
 }
 
 pub fn Model.source(self, rules: [RuleSample]) -> Text {
-  sounds = @voiced.map(is_voiced => if is_voiced { "b a" } else { "a" }).join(" . ")
   tones = @tones.map(tone => with_places(tone.label.name, tone.links.map(at => "{at + 1}")))
   rule_lines = rules.map(rule => "rule R: {rule.wording()}\n").join("")
-  "word w\nsounds {sounds}\ntones {tones.join(" ")}\n{rule_lines}"
+  "word w\nsounds {@sounds()}\ntones {tones.join(" ")}\n{rule_lines}"
 }
 
 fn with_places(name: Str, places: [Text]) -> Text {
@@ -121,7 +135,7 @@ fn Model.fits(self, rule: RuleSample, at: Int) -> Bool {
 }
 
 fn Model.accepts(self, target: Target?, syllable: Int) -> Bool {
-  if not (0 <= syllable < @voiced.size) { return false }
+  if not (0 <= syllable < @syllables.size) { return false }
   load = @tones.count(tone => tone.links.has(syllable))
   match (target else return true) {
     :toneless => load == 0
@@ -129,12 +143,12 @@ fn Model.accepts(self, target: Target?, syllable: Int) -> Bool {
     :contour => load > 1
     :initial => syllable == 0
     :noninitial => syllable != 0
-    :final => syllable + 1 == @voiced.size
-    :nonfinal => syllable + 1 != @voiced.size
-    :penultimate => syllable + 2 == @voiced.size
+    :final => syllable + 1 == @syllables.size
+    :nonfinal => syllable + 1 != @syllables.size
+    :penultimate => syllable + 2 == @syllables.size
     :second => syllable == 1
-    :with_b => @voiced[syllable]
-    :without_b => not @voiced[syllable]
+    :with_b => @syllables[syllable].has(:b)
+    :without_b => not @syllables[syllable].has(:b)
   }
 }
 
@@ -163,7 +177,7 @@ pub fn Model.apply(edit self, rule: RuleSample) -> Text {
     links = before.tones[at].links
     accepted = links.filter(syllable => before.accepts(rule.target, syllable))
     match rule.verb {
-      :link(from) => for syllable in counted_from(from, @voiced.size) {
+      :link(from) => for syllable in counted_from(from, @syllables.size) {
         if @accepts(rule.target, syllable) and @try_link(at, syllable) { break }
       }
       :spread(way, limit) => for step in 1..=if limit == 0 { 99 } else { limit } {
@@ -194,7 +208,7 @@ fn Model.written(self, before: Model, deleted: [Int]) -> Text {
   var entries = List<Text>()
   for at, tone in @tones {
     var places = List<Text>()
-    for syllable in 0..@voiced.size {
+    for syllable in 0..@syllables.size {
       match (before.tones[at].links.has(syllable), tone.links.has(syllable)) {
         (true, true) => places.push("{syllable + 1}")
         (false, true) => places.push("+{syllable + 1}")

@@ -44,5 +44,6 @@ test "finds syllables by their tones, places and sounds" {
     == ["..xx", "xx..", "x...", "x...", ".xxx", "...x", "xxx.", "..x."]
   expect syllables([:at(1)]) == ".x.." and syllables([:at(9)]) == "...."
   expect syllables([:has_any(["b", "d"])]) == "x.x."
+  expect syllables([:has_any(["a"])]) == "xx.x" and syllables([:has_none(["a"])]) == "..x."
   expect syllables([:state(:toneless), :has_none(["b", "d"])]) == "...x"
 }
