@@ -1,5 +1,8 @@
 import ./analysis
-import ./model { Direction, Model, RuleSample, Shape, Target, ToneSample, Verb, WordSample }
+import ./model {
+  Condition, Context, Direction, Label, Model, Qualifier, RuleSample, Shape, Sound, Target,
+  ToneSample, Verb, WordSample,
+}
 import ./notation { word_of, written }
 import ./patterns { SyllablePattern, ToneKind, TonePattern }
 import ./rule { Action }
@@ -56,7 +59,8 @@ test "a rule for all tones matches the plain model's, on small words" {
   side = each(Direction.all)
   verbs: List<Verb> = [:link(side), :spread(side, 0), :spread(side, 1), :detach_end(side, true)]
   target: Target? = each(none, :toneless, :contour, :nonfinal)
-  rule = RuleSample { verb: verbs[each(0..4)], label: none, condition: none, context: none, target }
+  qualifiers: List<Qualifier> = if target is some(kind) { [:target(kind)] } else { [] }
+  rule = RuleSample { verb: verbs[each(0..4)], qualifiers }
   shapes =
     List.filled_by(8, at => ToneSample { label: :h, advance: at % 2, shape: Shape.all[at / 2] })
   for first in shapes {
@@ -67,6 +71,52 @@ test "a rule for all tones matches the plain model's, on small words" {
           [rule],
         )
       }
+    }
+  }
+}
+
+// Its tones are "l h:1,3 h:3 extra_low:4-5 l h:7".
+const varied_word = WordSample {
+  syllables: [[:b, :a], [:a], [:ngmb, :a, :b], [:ngmb], [:a, :ngmb], [:b], [:a, :b]],
+  tones: [
+    ToneSample { label: :l, advance: 0, shape: :floating },
+    ToneSample { label: :h, advance: 0, shape: :skipping },
+    ToneSample { label: :h, advance: 0, shape: :single },
+    ToneSample { label: :extra_low, advance: 1, shape: :double },
+    ToneSample { label: :l, advance: 0, shape: :floating },
+    ToneSample { label: :h, advance: 2, shape: :single },
+  ],
+}
+
+// Generated rules with several conditions seldom apply, so these try them in turn.
+test "every pair of conditions on a tone matches the plain model's" {
+  var qualifiers: List<Qualifier> = [:end(:left), :end(:right)]
+  for label in Label.all { qualifiers.push(:label(label)) }
+  for condition in Condition.all { qualifiers.push(:condition(condition)) }
+  for context in Context.all {
+    qualifiers.push(:neighbor(context, [], []))
+    qualifiers.push(:neighbor(context, [], [:l, :extra_low]))
+    qualifiers.push(:neighbor(context, [:linked, :shared], [:h]))
+  }
+
+  first = each(qualifiers)
+  for second in qualifiers {
+    check_against_model(varied_word, [RuleSample { verb: :delete, qualifiers: [first, second] }])
+    check_against_model(varied_word, [
+      RuleSample { verb: :link(:right), qualifiers: [first, second] },
+    ])
+  }
+}
+
+test "every pair of conditions on a syllable matches the plain model's" {
+  var qualifiers: List<Qualifier> = [:position(0), :position(2)]
+  for target in Target.all { qualifiers.push(:target(target)) }
+  for sound in Sound.all { qualifiers.extend([:having(sound), :lacking(sound)]) }
+
+  first = each(qualifiers)
+  for second in qualifiers {
+    for verb in [Verb.detach, :link(:left), :link(:right), :spread(:left, 0), :spread(:right, 0)] {
+      check_against_model(varied_word, [RuleSample { verb, qualifiers: [first, second] }])
     }
   }
 }

@@ -22,21 +22,14 @@ pub table Shape | offsets: List<Int> {
 pub data ToneSample { label: Label, advance: Small, shape: Shape }
 pub data WordSample { syllables: Syllables, tones: List<ToneSample> }
 
-pub type Condition = floating | linked | shared | initial | final | first | last
+pub type Condition = floating | linked | shared | initial | final
 pub type Context = after | before | after_adjacent | before_adjacent
 
-pub type Target =
-  | toneless
-  | toned
-  | contour
-  | initial
-  | noninitial
-  | final
-  | nonfinal
-  | penultimate
-  | second
-  | with_b
-  | without_b
+pub type Conditions = List<Condition> where it.size <= 2
+pub type Labels = List<Label> where it.size <= 2
+pub data Kind { conditions: List<Condition> = [], labels: List<Label> = [] }
+
+pub type Target = toneless | toned | contour | initial | noninitial | final | nonfinal | penultimate
 
 pub type Verb =
   | link(Direction)
@@ -45,12 +38,49 @@ pub type Verb =
   | detach_end(Direction, is_all_but: Bool)
   | delete
 
-pub data RuleSample {
-  verb: Verb,
-  label: Label?,
-  condition: Condition?,
-  context: (Context, Label)?,
-  target: Target?,
+// Each of these narrows down a rule's tones or syllables.
+pub type Qualifier =
+  | label(Label)
+  | condition(Condition)
+  | end(Direction)
+  | neighbor(Context, Conditions, Labels)
+  | target(Target)
+  | position(Small)
+  | having(Sound)
+  | lacking(Sound)
+
+// A rule with many more would hardly ever apply.
+pub type Qualifiers = List<Qualifier> where it.size <= 4
+pub data RuleSample { verb: Verb, qualifiers: Qualifiers }
+
+// A rule's qualifiers, sorted into the places that the grammar has for them.
+data Clauses {
+  end: Direction? = none,
+  kind: Kind = Kind {},
+  neighbors: List<(Context, Kind)> = [],
+  targets: List<Target> = [],
+  position: Small? = none,
+  having: List<Sound> = [],
+  lacking: List<Sound> = [],
+}
+
+fn RuleSample.clauses(self) -> Clauses {
+  var clauses = Clauses {}
+  for qualifier in @qualifiers {
+    match qualifier {
+      :label(label) => clauses.kind.labels.push(label)
+      :condition(condition) => clauses.kind.conditions.push(condition)
+      :end(end) => clauses.end = end
+      :neighbor(context, conditions, labels) =>
+        clauses.neighbors.push((context, Kind { conditions, labels }))
+      :target(target) => clauses.targets.push(target)
+      :position(position) => clauses.position = position
+      :having(sound) => clauses.having.push(sound)
+      :lacking(sound) => clauses.lacking.push(sound)
+    }
+  }
+
+  clauses
 }
 
 data Tone { label: Label, links: List<Int> }
@@ -82,62 +112,82 @@ fn with_places(name: Str, places: [Text]) -> Text {
   if places.is_empty() { copy name } else { "{name}:{places.join(",")}" }
 }
 
+fn Kind.wording(self) -> Text {
+  labels = if @labels.is_empty() { "tones" } else { @labels.map(label => label.name).join(",") }
+  "{@conditions.map(condition => condition.name).join(" ")} {labels}"
+}
+
+fn Clauses.tone_wording(self) -> Text {
+  var text = @kind.wording()
+  if @end is some(end) { text = "{first_or_last(end)} {text}" }
+  for (context, kind) in @neighbors { text += " {context.name.replace("_", " ")} {kind.wording()}" }
+  text
+}
+
+fn Clauses.syllable_wording(self) -> Text {
+  var text = @targets.map(target => target.name).join(" ")
+  text += if @position is some(position) { " syllable {position + 1}" } else { " syllables" }
+  for (word, sounds) in [("with", @having), ("without", @lacking)] {
+    if not sounds.is_empty() {
+      text += " {word} {sounds.map(sound => sound.name).join(", ")}"
+    }
+  }
+
+  text
+}
+
+fn first_or_last(end: Direction) -> Text {
+  if end == :left { "first" } else { "last" }
+}
+
 fn RuleSample.wording(self) -> Text {
-  var tones = "{@condition?.name else ""} {@label?.name else "tones"}"
-  if @context is some((context, label)) {
-    tones += " {context.name.replace("_", " ")} {label.name}"
-  }
-
-  syllables = match @target {
-    none => "syllables"
-    some(:second) => "syllable 2"
-    some(:with_b) => "syllables with b"
-    some(:without_b) => "syllables without b"
-    some(other) => "{other.name} syllables"
-  }
-
+  tones = @clauses().tone_wording()
+  syllables = @clauses().syllable_wording()
   match @verb {
     :link(from) => "link {tones} to {syllables} from {from.name}"
     :spread(way, 0) => "spread {tones} {way.name} onto {syllables}"
     :spread(way, limit) => "spread {tones} {way.name} by {limit} onto {syllables}"
     :detach => "detach {tones} from {syllables}"
-    :detach_end(end, is_all_but) => "detach {tones} from {if is_all_but { "all but" } else { "" }} its {if end == :left { "first" } else { "last" }} {syllables}"
+    :detach_end(end, is_all_but) => "detach {tones} from {if is_all_but { "all but" } else { "" }} its {first_or_last(end)} {syllables}"
     :delete => "delete {tones}"
   }
 }
 
-fn Model.fits(self, rule: RuleSample, at: Int) -> Bool {
-  tone = @tones[at]
-  if rule.label is some(label) and label != tone.label { return false }
-  if rule.verb is :link(_)
-      and rule.condition is not some(:linked | :shared)
-      and tone.links.size > 0 {
-    return false
-  }
-
-  if rule.context is some((context, label)) {
-    other = @tones.get(if context is :after | :after_adjacent { at - 1 } else { at + 1 })
-      else return false
-    is_near = tone.links.any(a => other.links.any(b => (a - b).abs() <= 1))
-    if other.label != label or (context is :after_adjacent | :before_adjacent and not is_near) {
-      return false
-    }
-  }
-
-  match rule.condition {
-    some(:floating) => tone.links.size == 0
-    some(:linked) => tone.links.size > 0
-    some(:shared) => tone.links.size > 1
-    some(:initial) => at == 0
-    some(:final) => at + 1 == @tones.size
-    else => true
-  }
+fn Model.is_of_kind(self, kind: Kind, at: Int) -> Bool {
+  tone = @tones.get(at) else return false
+  if kind.labels.size > 0 and kind.labels.all(label => label != tone.label) { return false }
+  kind.conditions.all(condition => match condition {
+    :floating => tone.links.size == 0
+    :linked => tone.links.size > 0
+    :shared => tone.links.size > 1
+    :initial => at == 0
+    :final => at + 1 == @tones.size
+  })
 }
 
-fn Model.accepts(self, target: Target?, syllable: Int) -> Bool {
-  if not (0 <= syllable < @syllables.size) { return false }
+fn Model.fits(self, verb: Verb, clauses: Clauses, at: Int) -> Bool {
+  links = @tones[at].links
+  may_be_linked = clauses.kind.conditions.has(:linked) or clauses.kind.conditions.has(:shared)
+  if verb is :link(_) and not may_be_linked and links.size > 0 { return false }
+
+  for (context, kind) in clauses.neighbors {
+    other = if context is :after | :after_adjacent { at - 1 } else { at + 1 }
+    if not @is_of_kind(kind, other) { return false }
+    is_near = links.any(a => @tones[other].links.any(b => (a - b).abs() <= 1))
+    if context is :after_adjacent | :before_adjacent and not is_near { return false }
+  }
+
+  @is_of_kind(clauses.kind, at)
+}
+
+fn Model.accepts(self, clauses: Clauses, syllable: Int) -> Bool {
+  sounds = @syllables.get(syllable) else return false
+  if clauses.position is some(position) and position != syllable { return false }
+  if clauses.having.size > 0 and clauses.having.all(sound => not sounds.has(sound)) { return false }
+  if clauses.lacking.any(sound => sounds.has(sound)) { return false }
+
   load = @tones.count(tone => tone.links.has(syllable))
-  match (target else return true) {
+  clauses.targets.all(target => match target {
     :toneless => load == 0
     :toned => load > 0
     :contour => load > 1
@@ -146,10 +196,7 @@ fn Model.accepts(self, target: Target?, syllable: Int) -> Bool {
     :final => syllable + 1 == @syllables.size
     :nonfinal => syllable + 1 != @syllables.size
     :penultimate => syllable + 2 == @syllables.size
-    :second => syllable == 1
-    :with_b => @syllables[syllable].has(:b)
-    :without_b => not @syllables[syllable].has(:b)
-  }
+  })
 }
 
 // Adds the link, and keeps it if the links, read tone by tone, still never step backward.
@@ -169,21 +216,22 @@ fn counted_from(side: Direction, count: Int) -> List<Int> {
 // Applies a rule, and returns its panel in the notation of notation.tests.
 pub fn Model.apply(edit self, rule: RuleSample) -> Text {
   before = copy self
-  var picked = counted_from(:left, @tones.size).filter(at => before.fits(rule, at))
-  if rule.condition == :first { picked = copy picked.first_items(1) }
-  if rule.condition == :last { picked = copy picked.last_items(1) }
+  clauses = rule.clauses()
+  var picked = counted_from(:left, @tones.size).filter(at => before.fits(rule.verb, clauses, at))
+  if clauses.end == :left { picked = copy picked.first_items(1) }
+  if clauses.end == :right { picked = copy picked.last_items(1) }
   if rule.verb is :link(:right) { picked.reverse() }
   for at in picked {
     links = before.tones[at].links
-    accepted = links.filter(syllable => before.accepts(rule.target, syllable))
+    accepted = links.filter(syllable => before.accepts(clauses, syllable))
     match rule.verb {
       :link(from) => for syllable in counted_from(from, @syllables.size) {
-        if @accepts(rule.target, syllable) and @try_link(at, syllable) { break }
+        if @accepts(clauses, syllable) and @try_link(at, syllable) { break }
       }
       :spread(way, limit) => for step in 1..=if limit == 0 { 99 } else { limit } {
         if links.is_empty() { break }
         syllable = if way == :left { links[0] - step } else { links[links.size - 1] + step }
-        if not before.accepts(rule.target, syllable) or not @try_link(at, syllable) { break }
+        if not before.accepts(clauses, syllable) or not @try_link(at, syllable) { break }
       }
       :detach => @tones[at].links.retain(syllable => not accepted.has(syllable))
       :detach_end(end, is_all_but) => {
