@@ -2,115 +2,165 @@
 import ./analysis
 import ./model { Model, RuleSample, WordSample }
 import ./sheet
+import ./svg { Frame, Mark, Spot }
 
-data Item { x: Int, text: Text }
-data Line { top: Int, bottom: Int, sign: Text }
+// A line between two tiers. Its ends are the positions, on those tiers, of the items that it meets.
+data Line { upper: Size, lower: Size, sign: Text }
 
+// Each tier is in the order that it was drawn, which `check_order` finds to be from left to right.
 type Picture {
-  width: Int = 0,
-  origin: Int = 0,
-  tone_level: Int = 0,
-  tones: List<Item> = [],
-  syllables: List<Int> = [],
-  sounds: List<Int> = [],
+  frame: Frame,
+  tones: List<Mark>,
+  syllables: List<Mark>,
+  sounds: List<Mark>,
   tone_lines: List<Line> = [],
   sound_lines: List<Line> = [],
-  circles: Map<Int, Int> = Map(),  // This has each one's center and radius.
-  strikes: List<Int> = [],
-  crosses: List<Int> = [],
 }
 
-fn number_after(element: Str, prefix: Str) -> Int {
-  (_, some(rest)) = element.cut_text(prefix) else panic("no {prefix} in {element}")
-  rest.cut('"').0.cut(' ').0.to_int() else panic("no number after {prefix} in {element}")
+fn marks_of(frame: Frame, class: Str) -> List<Mark> {
+  frame.marks.filter(mark => mark.class == class)
 }
 
-fn attribute(element: Str, name: Str) -> Int { number_after(element, " {name}=\"") }
-
-fn Picture.read(edit self, element: Str) {
-  class = element.cut_text(`class="`).1?.cut('"').0 else ""
-  match class {
-    "" if element.starts_with("<rect") => @width = attribute(element, "width")
-    "" if element.starts_with("<g") => @origin = number_after(element, "translate(")
-    "tone" => {
-      text = (element.cut('>').1 else "").trim_suffix("</text>")
-      @tones.push(Item { x: attribute(element, "x"), text })
-      @tone_level = attribute(element, "y")
-    }
-    "syllable" => @syllables.push(attribute(element, "x"))
-    "sound" => @sounds.push(attribute(element, "x"))
-    "floating" => {
-      radius = attribute(element, if element.starts_with("<circle") { "r" } else { "rx" })
-      @circles[attribute(element, "cx")] = radius
-    }
-    "deleted" => @strikes.push((attribute(element, "x1") + attribute(element, "x2")) / 2)
-    "cross" => @crosses.push(number_after(element, "translate("))
-    "kept" | "added" | "removed" => {
-      sign = if element.contains("dasharray") { "+" } else if class == "removed" { "-" } else { "" }
-      line = Line { top: attribute(element, "x1"), bottom: attribute(element, "x2"), sign }
-      is_from_tone = attribute(element, "y1") < @tone_level + 20
-      if is_from_tone { @tone_lines.push(line) } else { @sound_lines.push(line) }
-    }
-    else => {}
-  }
+// A line's end meets an item if it's straight above or below, and clear of it by a few pixels at
+// most.
+fn item_above(tier: [Mark], end: Spot) -> Size? {
+  tier.find_where(item => item.start.x == end.x and 0 <= end.y - item.area.bottom <= 4)
 }
 
-fn pictures(source: Str) -> List<Picture> {
-  svg = sheet.draw(analysis.parse(source), none)
-  var found = List<Picture>()
-  for element in svg.cut_text(`<g class="key"`).0.lines() {
-    if element.starts_with(`<g class="panel"`) { found.push(Picture {}) }
-    if not found.is_empty() { found[found.size - 1].read(element) }
+fn item_below(tier: [Mark], end: Spot) -> Size? {
+  tier.find_where(item => item.start.x == end.x and 0 <= item.area.top - end.y <= 4)
+}
+
+// The middle of a line may fall between two pixels.
+fn is_halfway(spot: Spot, line: Mark) -> Bool {
+  (line.start.x + line.end.x - 2 * spot.x).abs() <= 1
+    and (line.start.y + line.end.y - 2 * spot.y).abs() <= 1
+}
+
+fn Picture.of(frame: Frame) -> Picture {
+  var picture = Picture {
+    frame,
+    tones: marks_of(frame, "tone"),
+    syllables: marks_of(frame, "syllable"),
+    sounds: marks_of(frame, "sound"),
   }
 
-  found
+  crosses = marks_of(frame, "cross")
+  for line in frame.marks.filter(mark => mark.class is "kept" | "added" | "removed") {
+    is_crossed = crosses.any(cross => is_halfway(cross.start, line))
+    expect is_crossed == (line.class == "removed") and line.is_dashed == (line.class == "added")
+    sign = if line.is_dashed { "+" } else if is_crossed { "-" } else { "" }
+    if item_above(picture.tones, line.start) is some(upper) {
+      lower = item_below(picture.syllables, line.end) else panic("a line misses its syllable")
+      picture.tone_lines.push(Line { upper, lower, sign })
+    } else {
+      upper = item_above(picture.syllables, line.start) else panic("a line starts nowhere")
+      lower = item_below(picture.sounds, line.end) else panic("a line misses its sound")
+      picture.sound_lines.push(Line { upper, lower, sign })
+    }
+  }
+
+  picture
 }
 
-fn Picture.lines_from(self, x: Int) -> List<Line> {
-  @tone_lines.filter(line => line.top == x).sorted_by(line => line.bottom)
+fn lines_from(lines: [Line], upper: Int) -> List<Line> {
+  lines.filter(line => line.upper == upper).sorted_by(line => line.lower)
 }
 
+fn is_ring_around(ring: Mark, tone: Mark) -> Bool {
+  ring.start == tone.start and ring.area.holds(tone.area)
+}
+
+fn is_strike_through(strike: Mark, tone: Mark) -> Bool {
+  is_halfway(tone.start, strike) and strike.area.holds(tone.area)
+}
+
+// Writes the tones in the notation of notation.tests.
 fn Picture.written(self) -> Text {
-  entries = @tones.sorted_by(tone => tone.x).map(tone => {
+  var entries = List<Text>()
+  for at, tone in @tones {
     var name = copy tone.text
-    if @circles.has(tone.x) { name = "({name})" }
-    if @strikes.has(tone.x) { name = "[{name}]" }
-    places = @lines_from(tone.x).map(line => {
-      "{line.sign}{(@syllables.find(line.bottom) else panic("a line misses its syllable")) + 1}"
-    })
+    if marks_of(@frame, "floating").any(ring => is_ring_around(ring, tone)) { name = "({name})" }
+    if marks_of(@frame, "deleted").any(strike => is_strike_through(strike, tone)) {
+      name = "[{name}]"
+    }
 
-    if places.is_empty() { name } else { "{name}:{places.join(",")}" }
-  })
+    places = lines_from(@tone_lines, at).map(line => "{line.sign}{line.lower + 1}")
+    entries.push(if places.is_empty() { name } else { "{name}:{places.join(",")}" })
+  }
 
   entries.join(" ")
 }
 
+// Writes the sounds that each syllable has lines to, as they're typed in an analysis.
+fn Picture.written_sounds(self) -> Text {
+  syllables = List.filled_by(@syllables.size, at => {
+    lines_from(@sound_lines, at).map(line => "{line.sign}{@sounds[line.lower].text}").join(" ")
+  })
+
+  syllables.join(" . ")
+}
+
 fn Picture.check_order(self) {
   // A circle of this size would touch any label that came too close.
-  radius = @circles.values().max() else 13
-  for at in 1..@tones.size { expect @tones[at].x - @tones[at - 1].x > 2 * radius }
-  for at in 1..@sounds.size { expect @sounds[at] - @sounds[at - 1] >= 18 }
-  expect @tones.all(tone => radius < @origin + tone.x < @width - radius)
-  expect @sounds.all(x => 9 < @origin + x < @width - 9)
+  radius = marks_of(@frame, "floating").map(ring => ring.area.right - ring.start.x).max() else 13
+  for at in 1..@tones.size {
+    expect @tones[at].start.x - @tones[at - 1].start.x > 2 * radius
+  }
+
+  for at in 1..@sounds.size { expect @sounds[at].start.x - @sounds[at - 1].start.x >= 18 }
+  expect @tones.all(
+    tone => @frame.border.left + radius < tone.start.x < @frame.border.right - radius
+  )
+  expect @sounds.all(sound => @frame.border.left + 9 < sound.start.x < @frame.border.right - 9)
+
+  for tier in [@tones, @syllables, @sounds] {
+    for at in 1..tier.size {
+      expect tier[at - 1].area.right < tier[at].area.left
+        and tier[at - 1].start.y == tier[at].start.y
+    }
+  }
+
+  expect @tones.all(tone => tone.area.bottom < @syllables[0].area.top)
+  expect @syllables[0].area.bottom < @sounds[0].area.top
   for lines in [@tone_lines, @sound_lines] {
-    expect not lines.any(a => lines.any(b => a.top < b.top and a.bottom > b.bottom))
+    expect not lines.any(a => lines.any(b => a.upper < b.upper and a.lower > b.lower))
   }
 }
 
 fn Picture.check_centering(self) {
-  for x in @syllables {
-    below = @sound_lines.filter(line => line.top == x).map(line => line.bottom)
-    expect below.sum() == x * below.size and below.all(sound => @sounds.has(sound))
-    alone = @tones.filter(tone => @lines_from(tone.x).map(line => line.bottom) == [x])
-    if not alone.is_empty() { expect alone[0].x + alone[alone.size - 1].x == 2 * x }
-  }
-
-  for tone in @tones {
-    lines = @lines_from(tone.x)
-    if lines.size > 1 {
-      expect lines[0].bottom + lines[lines.size - 1].bottom == 2 * tone.x
+  var alone = List.filled(@syllables.size, List<Int>())
+  for at, tone in @tones {
+    below = lines_from(@tone_lines, at).map(line => line.lower)
+    if below is [only] { alone[only].push(tone.start.x) }
+    if below.size > 1 {
+      expect @syllables[below[0]].start.x + @syllables[below[below.size - 1]].start.x
+        == 2 * tone.start.x
     }
   }
+
+  for at, syllable in @syllables {
+    x = syllable.start.x
+    below = lines_from(@sound_lines, at).map(line => @sounds[line.lower].start.x)
+    expect below.sum() == x * below.size
+    contour = alone[at]
+    if not contour.is_empty() { expect contour[0] + contour[contour.size - 1] == 2 * x }
+  }
+}
+
+// No ring, strike or cross is left over, once the panel has been read.
+fn Picture.check_no_strays(self) {
+  expect marks_of(@frame, "floating").size == @written().count("(")
+  expect marks_of(@frame, "deleted").size == @written().count("[")
+  expect marks_of(@frame, "cross").size == @tone_lines.count(line => line.sign == "-")
+  expect @sound_lines.size == @sounds.size
+}
+
+// Returns where the syllables and the sounds stand in their panel.
+fn Picture.footing(self) -> List<(Int, Int)> {
+  (@syllables + @sounds).map(
+    item => (item.start.x - @frame.border.left, item.start.y - @frame.border.top)
+  )
 }
 
 test "the SVG shows the model's panels, in order, centered and with no crossing" (
@@ -119,14 +169,17 @@ test "the SVG shows the model's panels, in order, centered and with no crossing"
 ) {
   model = Model.of(sample)
   some_rules = rules.first_items(6)
-  panels = pictures(model.source(some_rules))
+  panels =
+    svg.read(sheet.draw(analysis.parse(model.source(some_rules)), none)).frames.map(Picture.of)
   expect panels.map(panel => panel.written()) == model.panels(some_rules)
   for panel in panels {
+    expect panel.written_sounds() == model.sounds()
     panel.check_order()
     panel.check_centering()
-    expect panel.syllables == panels[0].syllables and panel.sounds == panels[0].sounds
-    expect panel.sound_lines.size == panel.sounds.size
-    lost = panel.tone_lines.filter(line => line.sign == "-")
-    expect panel.crosses == lost.map(line => (line.top + line.bottom) / 2)
+    panel.check_no_strays()
+    expect panel.footing() == panels[0].footing()
+
+    xs = panel.syllables.map(syllable => syllable.start.x)
+    for at in 2..xs.size { expect xs[at] - xs[at - 1] == xs[1] - xs[0] }
   }
 }
