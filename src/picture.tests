@@ -17,7 +17,7 @@ type Picture {
   sound_lines: List<Line> = [],
 }
 
-fn marks_of(frame: Frame, class: Str) -> List<Mark> {
+pub fn marks_of(frame: Frame, class: Str) -> List<Mark> {
   frame.marks.filter(mark => mark.class == class)
 }
 
@@ -163,15 +163,9 @@ fn Picture.footing(self) -> List<(Int, Int)> {
   )
 }
 
-test "the SVG shows the model's panels, in order, centered and with no crossing" (
-  sample: WordSample,
-  rules: List<RuleSample>,
-) {
-  model = Model.of(sample)
-  some_rules = rules.first_items(6)
-  panels =
-    svg.read(sheet.draw(analysis.parse(model.source(some_rules)), none)).frames.map(Picture.of)
-  expect panels.map(panel => panel.written()) == model.panels(some_rules)
+pub fn check_panels(frames: [Frame], model: Model, rules: [RuleSample]) {
+  panels = frames.map(Picture.of)
+  expect panels.map(panel => panel.written()) == model.panels(rules)
   for panel in panels {
     expect panel.written_sounds() == model.sounds()
     panel.check_order()
@@ -182,4 +176,14 @@ test "the SVG shows the model's panels, in order, centered and with no crossing"
     xs = panel.syllables.map(syllable => syllable.start.x)
     for at in 2..xs.size { expect xs[at] - xs[at - 1] == xs[1] - xs[0] }
   }
+}
+
+test "the SVG shows the model's panels, in order, centered and with no crossing" (
+  sample: WordSample,
+  rules: List<RuleSample>,
+) {
+  model = Model.of(sample)
+  some_rules = rules.first_items(6)
+  page = svg.read(sheet.draw(analysis.parse(model.source(some_rules)), none))
+  check_panels(page.frames, model, some_rules)
 }

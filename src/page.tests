@@ -1,0 +1,128 @@
+// Checks where the panels and the writing stand on a finished sheet.
+import ./analysis
+import ./model { Model, RuleSample, WordSample }
+import ./picture { check_panels, marks_of }
+import ./sheet
+import ./svg { Area, Frame, Page }
+
+fn check_apart(areas: [Area]) {
+  for at, area in areas { expect not areas[..at].any(other => other.overlaps(area)) }
+}
+
+// Nothing is cut off by the sheet's edge or strays from its panel, and nothing hides any writing.
+fn check_room(page: Page) {
+  expect page.other_marks.all(mark => page.area.holds(mark.area))
+  for frame in page.frames {
+    expect page.area.holds(frame.border) and frame.marks.all(mark => frame.border.holds(mark.area))
+    check_apart(frame.marks.filter(mark => mark.text != "").map(mark => mark.area))
+  }
+
+  writing = page.other_marks.filter(mark => mark.text != "").map(mark => mark.area)
+  check_apart(page.frames.map(frame => frame.border) + writing)
+}
+
+// Panels are read like text, and each row has the tiers' names beside it. Returns the rows' sizes.
+fn read_rows(page: Page, frames: [Frame]) -> List<Int> {
+  rows = frames.chunks_by(frame => frame.border.top)
+  for at, row in rows {
+    expect row[0].border.left == page.frames[0].border.left
+    if at > 0 {
+      expect rows[at - 1].all(above => above.border.bottom < row[0].border.top)
+    }
+
+    for column in 1..row.size {
+      expect row[column - 1].border.right < row[column].border.left
+    }
+
+    for tier in ["tone", "syllable", "sound"] {
+      item = marks_of(row[0], tier).first() else continue
+      expect page.other_marks.any(name => {
+        name.text == "{tier}s" and (name.start.y - item.start.y).abs() <= 1
+      })
+    }
+  }
+
+  rows.map(row => row.size)
+}
+
+fn caption(frame: Frame, style: Str) -> Text {
+  marks_of(frame, style).sorted_by(line => line.start.y).map(line => line.text).join(" ")
+}
+
+// A long name has to wrap, and an unbroken one is wider than a panel or the whole sheet would be.
+table Naming | text: Text {
+  short      | "R"
+  long       | "High Tone Anticipation in the Verb Stem, Second Cycle"
+  unbroken   | "W".repeat(90)
+}
+
+type Words = List<WordSample> where 1 <= it.size <= 3
+type Rules = List<RuleSample> where it.size <= 6
+type FewColumns = Int where 1 <= it <= 9
+
+test "each word's panels stand in order under its name, with room for everything" (
+  words: Words,
+  rules: Rules,
+  columns: FewColumns?,
+  title: Naming?,
+  word_name: Naming,
+  rule_name: Naming,
+) {
+  models = words.map(Model.of)
+  var source = if title is some(name) { "title {name.text}\n" } else { "" }
+  for at, model in models {
+    source += model.source(if at == 0 { rules } else { [] })
+      .replace("word w", "word {word_name.text} {at}")
+      .replace("rule R", "rule {rule_name.text}")
+  }
+
+  page = svg.read(sheet.draw(analysis.parse(source), columns))
+  check_room(page)
+
+  count = rules.size + 2
+  names = page.other_marks.filter(mark => mark.class == "word")
+  expect page.frames.size == words.size * count and names.size == words.size
+  expect page.other_marks.first_where(mark => mark.class == "title")?.text == title?.text
+  for at, model in models {
+    frames = page.frames[at * count..(at + 1) * count]
+    check_panels(frames, model, rules)
+    expect names[at].text == "{word_name.text} {at}"
+      and names[at].area.bottom < frames[0].border.top
+    if at > 0 {
+      expect page.frames[at * count - 1].border.bottom < names[at].area.top
+    }
+
+    sizes = read_rows(page, frames)
+    if columns is some(most) {
+      expect sizes[..sizes.size - 1].all(size => size == most) and sizes[sizes.size - 1] <= most
+    }
+
+    expect caption(frames[0], "heading") == "Underlying"
+    expect caption(frames[count - 1], "heading") == "Surface"
+    for number in 1..count - 1 {
+      expect caption(frames[number], "heading") == "{number}. {rule_name.text}"
+      is_marked = frames[number].marks.any(mark => mark.class is "added" | "cross" | "deleted")
+      expect is_marked == (caption(frames[number], "note") != "does not apply")
+    }
+  }
+}
+
+const mende: Str = embed "../examples/mende.tiers"
+const downstep: Str = embed "../examples/downstep.tiers"
+
+// These have tones that hang far over the word's edges, and labels much wider than usual.
+const crowded = """
+  rule Docking: link last tone to final syllable
+  rule Erasure: delete floating tones
+  word overhang
+  sounds a
+  tones L H L H L H L H:1 L H L H
+  word wide
+  sounds s t r a ŋ k θ s . a . WWWWWWWW
+  tones H*+L:1 !H*+LH%:1-3 L+H* 媽媽
+  """
+
+test "the examples and some crowded words have room for everything" {
+  columns: Int? = each(none, 1, 2, 100)
+  check_room(svg.read(sheet.draw(analysis.parse(each(mende, downstep, crowded)), columns)))
+}
