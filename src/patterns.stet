@@ -13,12 +13,81 @@ pub data Neighbor { side: Side, kind: ToneKind, is_adjacent: Bool }
 // With `only`, just the leftmost or rightmost match counts.
 pub data TonePattern { kind: ToneKind, neighbors: List<Neighbor> = [], only: Side? = none }
 
+// These say what README.md means by a pattern. They go by the links themselves, and share no helper
+// with the code that finds the tones.
+spec fn ToneState.describes(self, tiers: Tiers, tone: Size) -> Bool {
+  match self {
+    :floating => every link in tiers.links { link.tone != tone }
+    :linked => any link in tiers.links { link.tone == tone }
+    :shared => any a in tiers.links {
+      any b in tiers.links {
+        a.tone == tone and b.tone == tone and a.syllable < b.syllable
+      }
+    }
+    :initial => every other in tiers.tones { tone <= other }
+    :final => every other in tiers.tones { other <= tone }
+  }
+}
+
+spec fn ToneKind.describes(self, tiers: Tiers, labels: [Text], tone: Size) -> Bool {
+  (@labels.is_empty() or (labels.get(tone) is some(label) and @labels.has(label)))
+    and every state in @states { state.describes(tiers, tone) }
+}
+
+spec fn comes_next(tiers: Tiers, left: Size, right: Size) -> Bool {
+  left < right and every tone in tiers.tones { not (left < tone < right) }
+}
+
+spec fn have_near_links(tiers: Tiers, left: Size, right: Size) -> Bool {
+  any a in tiers.links {
+    any b in tiers.links {
+      a.tone == left and b.tone == right and -1 <= b.syllable - a.syllable <= 1
+    }
+  }
+}
+
+spec fn Neighbor.stands_by(self, tiers: Tiers, labels: [Text], tone: Size) -> Bool {
+  any other in tiers.tones {
+    @kind.describes(tiers, labels, other) and match @side {
+      :left =>
+        comes_next(tiers, other, tone) and (not @is_adjacent or have_near_links(tiers, other, tone))
+      :right =>
+        comes_next(tiers, tone, other) and (not @is_adjacent or have_near_links(tiers, tone, other))
+    }
+  }
+}
+
+spec fn TonePattern.describes(self, tiers: Tiers, labels: [Text], tone: Size) -> Bool {
+  @kind.describes(tiers, labels, tone)
+    and every neighbor in @neighbors { neighbor.stands_by(tiers, labels, tone) }
+}
+
+pub spec fn TonePattern.picks(self, tiers: Tiers, labels: [Text], tone: Size) -> Bool {
+  tiers.tones.has(tone) and @describes(tiers, labels, tone) and every other in tiers.tones {
+    if @only is some(side) and @describes(tiers, labels, other) {
+      if side == :left { tone <= other } else { other <= tone }
+    }
+  }
+}
+
 // Returns the numbers of the tones that match, from left to right.
 pub fn TonePattern.find(self, tiers: Tiers, labels: [Text]) -> List<Size> {
   claim every tone in result { tiers.tones.has(tone) }
+  claim every tone: Size { result.has(tone) == @picks(tiers, labels, tone) }
+  claim every j in 0..result.size {
+    every i in 0..j { result[i] < result[j] }
+  }
 
   var found = List<Size>()
   for at, tone in tiers.tones {
+    invariant every done: Size {
+      found.has(done) == (tiers.tones[..at].has(done) and @describes(tiers, labels, done))
+    }
+
+    invariant every j in 0..found.size {
+      every i in 0..j { found[i] < found[j] }
+    }
+
     if @kind.matches(tiers, labels, at)
         and @neighbors.all(next => next.is_beside(tiers, labels, at)) {
       found.push(tone)
@@ -30,6 +99,8 @@ pub fn TonePattern.find(self, tiers: Tiers, labels: [Text]) -> List<Size> {
 }
 
 fn ToneKind.matches(self, tiers: Tiers, labels: [Text], at: Size) -> Bool {
+  claim result == @describes(tiers, labels, tiers.tones[at])
+
   tone = tiers.tones[at]
   if not @labels.is_empty() and not @labels.has(labels[tone]) { return false }
   @states.all(state => match state {
@@ -42,12 +113,17 @@ fn ToneKind.matches(self, tiers: Tiers, labels: [Text], at: Size) -> Bool {
 }
 
 fn Neighbor.is_beside(self, tiers: Tiers, labels: [Text], at: Size) -> Bool {
+  require at < tiers.tones.size
+  claim result == @stands_by(tiers, labels, tiers.tones[at])
+
   other = if @side == :left { at - 1 } else { at + 1 }
   if not (0 <= other < tiers.tones.size) or not @kind.matches(tiers, labels, other) { return false }
   not @is_adjacent or are_adjacent(tiers, tiers.tones[min(at, other)], tiers.tones[max(at, other)])
 }
 
 fn are_adjacent(tiers: Tiers, left: Size, right: Size) -> Bool {
+  claim if left < right { result == have_near_links(tiers, left, right) }
+
   tiers.edge(left, :right) is some(end)
     and tiers.edge(right, :left) is some(start)
     and start - end <= 1
