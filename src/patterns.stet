@@ -148,13 +148,69 @@ pub type SyllableTest =
 // A syllable has to pass every test.
 pub data SyllablePattern { tests: List<SyllableTest> = [] }
 
+spec fn is_toned(tiers: Tiers, syllable: Int) -> Bool {
+  any link in tiers.links { link.syllable == syllable }
+}
+
+spec fn is_contour(tiers: Tiers, syllable: Int) -> Bool {
+  any a in tiers.links {
+    any b in tiers.links {
+      a.syllable == syllable and b.syllable == syllable and a.tone != b.tone
+    }
+  }
+}
+
+spec fn SyllableTest.describes(self, tiers: Tiers, syllable: Syllable, at: Int) -> Bool {
+  match self {
+    :state(:toneless) => not is_toned(tiers, at)
+    :state(:toned) => is_toned(tiers, at)
+    :state(:contour) => is_contour(tiers, at)
+    :state(:initial) => at == 0
+    :state(:noninitial) => at != 0
+    :state(:final) => at + 1 == tiers.syllable_count
+    :state(:nonfinal) => at + 1 != tiers.syllable_count
+    :state(:penultimate) => at + 2 == tiers.syllable_count
+    :at(position) => at == position
+    :has_any(sounds) => any sound in sounds { syllable.sounds.has(sound) }
+    :has_none(sounds) => every sound in sounds { not syllable.sounds.has(sound) }
+  }
+}
+
+spec fn SyllablePattern.accepts(self, tiers: Tiers, syllables: [Syllable], at: Int) -> Bool {
+  syllables.get(at) is some(syllable)
+    and every test in @tests { test.describes(tiers, syllable, at) }
+}
+
+// Says, for each syllable, whether README.md has the pattern accept it.
+pub spec fn SyllablePattern.accepted(self, tiers: Tiers, syllables: [Syllable]) -> [Bool] {
+  range_list(0, syllables.size).map(at => @accepts(tiers, syllables, at))
+}
+
 // Returns whether each syllable matches.
 pub fn SyllablePattern.find(self, tiers: Tiers, syllables: [Syllable]) -> List<Bool> {
   require syllables.size == tiers.syllable_count
   claim result.size == syllables.size
+  claim every at, is_found in result { is_found == @accepts(tiers, syllables, at) }
+  claim result == @accepted(tiers, syllables)
 
   var tone_counts = List.filled(syllables.size, 0)
-  for link in tiers.links { tone_counts[link.syllable] += 1 }
+  for link in tiers.links {
+    invariant every at, count in tone_counts {
+      count >= 0
+        and (count >= 1) == (any a in tiers.links { not _rest.has(a) and a.syllable == at })
+        and (count >= 2) == (any a in tiers.links {
+          any b in tiers.links {
+            not _rest.has(a)
+              and not _rest.has(b)
+              and a.syllable == at
+              and b.syllable == at
+              and a.tone != b.tone
+          }
+        })
+    }
+
+    tone_counts[link.syllable] += 1
+  }
 
   List.filled_by(syllables.size, at => @tests.all(test => match test {
     :state(state) => state.holds(at, syllables.size - 1 - at, tone_counts[at])
