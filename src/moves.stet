@@ -108,9 +108,31 @@ fn first_allowed(allowed: [Bool], start: Size, end: Size, from: Side) -> Size? {
 // Which of a tone's links to the allowed syllables are cut.
 pub type Branches = all | only(Side) | all_but(Side)
 
+// Whether none of the same tone's links to allowed syllables is farther to this side.
+spec fn is_outermost(tiers: Tiers, link: Link, side: Side, allowed: [Bool]) -> Bool {
+  every other in tiers.links {
+    if other.tone == link.tone and allowed.get(other.syllable) == true {
+      if side == :left { link.syllable <= other.syllable } else { link.syllable >= other.syllable }
+    }
+  }
+}
+
+// Whether detaching its tone cuts this link.
+pub spec fn cuts(tiers: Tiers, link: Link, branches: Branches, allowed: [Bool]) -> Bool {
+  allowed.get(link.syllable) == true and match branches {
+    :all => true
+    :only(side) => is_outermost(tiers, link, side, allowed)
+    :all_but(side) => not is_outermost(tiers, link, side, allowed)
+  }
+}
+
 pub fn detach(edit tiers: Tiers, tone: Size, branches: Branches, allowed: [Bool]) {
   require allowed.size == tiers.syllable_count
   claim tiers.tones == old tiers.tones and tiers.syllable_count == old tiers.syllable_count
+  claim every link in (old tiers).links {
+    tiers.links.has(link) == not (link.tone == tone and cuts(old tiers, link, branches, allowed))
+  }
+
   claim every link in tiers.links { (old tiers).links.has(link) }
   claim every link in (old tiers).links {
     if link.tone != tone or not allowed[link.syllable] { tiers.links.has(link) }
