@@ -27,6 +27,25 @@ spec fn is_within(syllable: Int, from: Int, side: Side, distance: Int) -> Bool {
   }
 }
 
+// Whether spreading its tone makes this link, which takes a clear path from the tone's outermost
+// one.
+pub spec fn spreads_to(tiers: Tiers, link: Link, side: Side, limit: Int, allowed: [Bool]) -> Bool {
+  any from in tiers.links {
+    from.tone == link.tone
+      and is_edge(tiers, from, side)
+      and is_within(link.syllable, from.syllable, side, limit)
+      and is_clear_path(tiers, link.tone, from.syllable, link.syllable, side, allowed)
+  }
+}
+
+spec fn is_edge(tiers: Tiers, link: Link, side: Side) -> Bool {
+  every other in tiers.links {
+    if other.tone == link.tone {
+      if side == :left { link.syllable <= other.syllable } else { link.syllable >= other.syllable }
+    }
+  }
+}
+
 // Links a tone to one syllable after another, at most `limit` of them. A floating tone stays put.
 pub fn spread(edit tiers: Tiers, tone: Size, side: Side, limit: Size, allowed: [Bool]) {
   require allowed.size == tiers.syllable_count
@@ -36,10 +55,7 @@ pub fn spread(edit tiers: Tiers, tone: Size, side: Side, limit: Size, allowed: [
   claim every link: Link {
     tiers.links.has(link)
       == ((old tiers).links.has(link)
-        or (link.tone == tone
-          and (old tiers).edge(tone, side) is some(from)
-          and is_within(link.syllable, from, side, limit)
-          and is_clear_path(old tiers, tone, from, link.syllable, side, allowed)))
+        or (link.tone == tone and spreads_to(old tiers, link, side, limit, allowed)))
   }
 
   from = tiers.edge(tone, side) else return
@@ -78,7 +94,7 @@ pub fn link(edit tiers: Tiers, tone: Size, from: Side, allowed: [Bool]) {
   }
 }
 
-spec fn is_first_open(
+pub spec fn is_first_open(
   tiers: Tiers,
   tone: Size,
   syllable: Int,

@@ -84,10 +84,6 @@ pub fn TonePattern.find(self, tiers: Tiers, labels: [Text]) -> List<Size> {
       found.has(done) == (tiers.tones[..at].has(done) and @describes(tiers, labels, done))
     }
 
-    invariant every j in 0..found.size {
-      every i in 0..j { found[i] < found[j] }
-    }
-
     if @kind.matches(tiers, labels, at)
         and @neighbors.all(next => next.is_beside(tiers, labels, at)) {
       found.push(tone)

@@ -1,5 +1,7 @@
 // Applies one rule to a word's tiers.
-import ./moves { Branches }
+part proofs/rule
+
+import ./moves { Branches, cuts, is_first_open, spreads_to }
 import ./patterns { SyllablePattern, TonePattern }
 import ./tiers { Link, Side, Tiers }
 import ./word { Word }
@@ -30,17 +32,76 @@ pub spec fn is_confined(action: Action, picked: [Size], before: Tiers, after: Ti
     })
 }
 
+// Whether `after` is just what the rule makes of `before`. It goes through the tones one at a time,
+// and says what becomes of each.
+pub spec fn Rule.gives(self, word: Word, before: Tiers, after: Tiers) -> Bool {
+  after.syllable_count == before.syllable_count and every tone: Size {
+    if @tones.picks(before, word.tone_labels, tone) {
+      @has_moved(tone, word, before, after)
+    } else {
+      is_untouched(tone, before, after)
+    }
+  }
+}
+
+spec fn is_untouched(tone: Size, before: Tiers, after: Tiers) -> Bool {
+  after.tones.has(tone) == before.tones.has(tone) and every link: Link {
+    if link.tone == tone { after.links.has(link) == before.links.has(link) }
+  }
+}
+
+// Only linking depends on what the other tones did, so only there does their order matter.
+spec fn Rule.has_moved(self, tone: Size, word: Word, before: Tiers, after: Tiers) -> Bool {
+  if @action is :link(from) {
+    any turn: Tiers {
+      is_turn_of(tone, from, before, turn, after)
+        and @action.leaves(tone, @syllables.accepted(turn, word.syllables), turn, after)
+    }
+  } else {
+    @action.leaves(tone, @syllables.accepted(before, word.syllables), before, after)
+  }
+}
+
+// Whether a tone and its links are, in `after`, what this action makes of them in `start`.
+spec fn Action.leaves(self, tone: Size, allowed: [Bool], start: Tiers, after: Tiers) -> Bool {
+  after.tones.has(tone) == (self is not :delete) and every link: Link {
+    had = start.links.has(link)
+    if link.tone == tone {
+      after.links.has(link) == match self {
+        :link(from) => had or is_first_open(start, tone, link.syllable, from, allowed)
+        :spread(side, limit) =>
+          had or spreads_to(start, link, side, limit else allowed.size, allowed)
+        :detach(branches) => had and not cuts(start, link, branches, allowed)
+        :delete => false
+      }
+    }
+  }
+}
+
+// Whether `turn` is what a tone finds when it links: the tones nearer to `from` have had their
+// turns, and the others haven't.
+spec fn is_turn_of(tone: Size, from: Side, before: Tiers, turn: Tiers, after: Tiers) -> Bool {
+  turn.syllable_count == before.syllable_count and every link: Link {
+    has_gone = if from == :left { link.tone < tone } else { link.tone > tone }
+    turn.links.has(link) == if has_gone { after.links.has(link) } else { before.links.has(link) }
+  }
+}
+
 // The tones are picked once, before anything changes, so a rule never feeds itself new ones.
 pub fn Rule.apply(self, word: Word, before: Tiers) -> Tiers {
   require before.syllable_count == word.syllables.size
   claim is_confined(@action, @tones.find(before, word.tone_labels), before, result)
+  claim @gives(word, before, result)
 
   picked = @tones.find(before, word.tone_labels)
   allowed = @syllables.find(before, word.syllables)
   var tiers = before
-  for tone in if @action is :link(:right) { picked.reversed() } else { copy picked } {
+  turns = if @action is :link(:right) { picked.reversed() } else { copy picked }
+  for at, tone in turns {
     invariant is_confined(@action, picked, before, tiers)
+    invariant has_gone_through(self, turns[..at], word, before, tiers)
 
+    spec turn = tiers
     match @action {
       // Linking looks at the syllables again for each tone. That's what pairs tones with toneless
       // syllables one to one.
@@ -49,6 +110,8 @@ pub fn Rule.apply(self, word: Word, before: Tiers) -> Tiers {
       :detach(branches) => moves.detach(edit tiers, tone, branches, allowed)
       :delete => tiers.delete(tone)
     }
+
+    proof one_more_turn(self, turns, at, word, before, turn, tiers)
   }
 
   tiers
