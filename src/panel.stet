@@ -15,6 +15,11 @@ pub type Panel { pub readonly tones: List<ShownTone>, pub readonly lines: Map<Li
   claim every j in 0..@tones.size {
     every i in 0..j { @tones[i].number < @tones[j].number }
   }
+  // A tone that's left unattached is circled or struck through, and no other tone is.
+  claim every tone in @tones {
+    (tone.mark == :linked)
+      == any link, mark in @lines { link.tone == tone.number and mark != :removed }
+  }
 
 // No rule makes a tone, and none both adds and removes links. If one did, a new line could cross a
 // crossed-out one.
@@ -98,9 +103,13 @@ pub fn Panel.between(before: Tiers, after: Tiers) -> Panel {
   Panel { tones, lines }
 }
 
+pub spec fn Panel.is_still(self) -> Bool {
+  (every _, mark in @lines { mark == :kept }) and every tone in @tones { tone.mark != :deleted }
+}
+
 // Shows the tiers with no change marked.
 pub fn Panel.still(tiers: Tiers) -> Panel {
-  claim result.starts_from(tiers) and result.ends_at(tiers)
+  claim result.starts_from(tiers) and result.ends_at(tiers) and result.is_still()
 
   Panel.between(tiers, tiers)
 }
