@@ -17,6 +17,7 @@ pub type Layout {
   tone_radius: Int,                            // This is that of the word's longest label.
   pub readonly tone_centers: List<List<Int>>,  // There's a list for each panel.
 }
+  claim 0 < @half_sound and 0 < @tone_radius < @spacing.half_slot
 
 // Returns half the width of the ring around a floating tone. A long label stretches it to an oval.
 pub fn label_radius(label: Str) -> Int { max(circle_radius, text_width(label, font_size) / 2 + 4) }
@@ -30,6 +31,14 @@ spec fn are_centered(centers: [Int], panel: Panel, half_pitch: Int) -> Bool {
   }
 }
 
+spec fn are_narrower(labels: [Text], width: Int) -> Bool {
+  every label in labels { text_width(label, font_size) < width }
+}
+
+spec fn Layout.has_room_for(self, sound_count: Int) -> Bool {
+  sound_count * @half_sound < @spacing.half_pitch
+}
+
 pub fn Layout.of(word: Word, panels: [Panel]) -> Layout {
   claim result.tone_centers.size == panels.size
   claim every at, centers in result.tone_centers {
@@ -38,13 +47,28 @@ pub fn Layout.of(word: Word, panels: [Panel]) -> Layout {
 
   // Tones stand in order, and not even their circles touch.
   claim every centers in result.tone_centers { are_apart(centers, 2 * result.tone_radius + 1) }
+  claim circle_radius <= result.tone_radius
+    and are_narrower(word.tone_labels, 2 * result.tone_radius)
+
+  // Each sound fits in its place, and each syllable has a place for all of its sounds.
+  claim every syllable in word.syllables {
+    result.has_room_for(syllable.sounds.size)
+      and are_narrower(syllable.sounds, 2 * result.half_sound)
+  }
 
   var tone_radius = circle_radius, half_sound = 9, most_sounds = 1
   for label in word.tone_labels { tone_radius = max(tone_radius, label_radius(label)) }
 
-  for syllable in word.syllables {
+  for at, syllable in word.syllables {
+    invariant every done in word.syllables[..at] {
+      done.sounds.size <= most_sounds and are_narrower(done.sounds, 2 * half_sound)
+    }
+
     most_sounds = max(most_sounds, syllable.sounds.size)
-    for sound in syllable.sounds {
+    spec least = half_sound
+    for position, sound in syllable.sounds {
+      invariant half_sound >= least and are_narrower(syllable.sounds[..position], 2 * half_sound)
+
       half_sound = max(half_sound, text_width(sound, font_size) / 2 + 2)
     }
   }
@@ -81,12 +105,28 @@ pub fn Layout.sound_centers(self, syllable: Size, sound_count: Size) -> List<Int
     result[at] + result[sound_count - 1 - at] == 2 * @syllable_center(syllable)
   }
 
+  // They stand in order and apart, and nearer to their own syllable than to any other.
+  claim are_apart(result, 2 * @half_sound)
+  claim if @has_room_for(sound_count) {
+    every center in result {
+      (center - @syllable_center(syllable)).abs() + @half_sound < @spacing.half_pitch
+    }
+  }
+
   first = @syllable_center(syllable) - (sound_count - 1) * @half_sound
   List.filled_by(sound_count, at => first + 2 * at * @half_sound)
 }
 
 // Returns the left and right edges of all that's drawn, in any panel.
 pub fn Layout.extent(self, syllable_count: Size) -> (Int, Int) {
+  claim result.0 <= -@spacing.half_pitch
+    and (2 * syllable_count - 1) * @spacing.half_pitch <= result.1
+  claim every centers in @tone_centers {
+    every center in centers {
+      result.0 < center - @tone_radius and center + @tone_radius < result.1
+    }
+  }
+
   var left = -@spacing.half_pitch, right = (2 * syllable_count - 1) * @spacing.half_pitch
   for centers in @tone_centers {
     for center in centers {
