@@ -58,6 +58,8 @@ test "each mistake is reported with its line" {
   expect refusal("word w\n") == "1: the word 'w' needs a sounds line next"
   expect refusal("word w\ntones H") == "2: the word 'w' needs a sounds line next"
   expect refusal("word w\nsounds a\nword v") == "3: the word 'w' needs a tones line next"
+  expect refusal("word v\nsounds a\ntones\nword w\nsounds a")
+    == "5: the word 'w' needs a tones line next"
   expect refusal("word w\nsounds a . . b") == "2: syllable 2 has no sounds"
   expect refusal("title a\ntitle b") == "2: there is a title already"
   expect refusal("wrd w") == "1: expected title, word or rule, but found 'wrd'"
@@ -67,4 +69,28 @@ test "rules keep their order, wherever they stand among the words" {
   analysis = parse("rule A: delete H\nword w\nsounds a\ntones H\nrule B: delete L")
   expect analysis.rules.map(rule => rule.name) == ["A", "B"]
   expect refusal("\nrule A: link H") == "2: expected to after 'H', but the rule ends"
+}
+
+test "starting links are refused just when they cross, and otherwise are kept as written" {
+  subsets: List<List<Size>> = [[], [0], [1], [2], [0, 1], [0, 2], [1, 2], [0, 1, 2]]
+  choice = [each(subsets), each(subsets), each(subsets)]
+  var entries = List<Text>(), links = Set<Link>()
+  for tone, syllables in choice {
+    // They're written backward, since nothing says that a tone's links have to be in order.
+    places = syllables.reversed().map(syllable => "{syllable + 1}").join(",")
+    entries.push(if places.is_empty() { "T" } else { "T:{places}" })
+    for syllable in syllables { links.add(Link { tone, syllable }) }
+  }
+
+  if (choice[0] + choice[1] + choice[2]).is_sorted() {
+    expect parse("word w\nsounds a . b . c\ntones {entries.join(" ")}").words[0].start.links
+      == links
+  } else {
+    expect tones_refusal(entries.join(" ")).ends_with("would cross another")
+  }
+}
+
+test "a tone that only a later word has gets no warning" {
+  words = "word a\nsounds a\ntones H\nword b\nsounds a\ntones L\n"
+  expect parse("{words}rule A: delete L after H").warnings().is_empty()
 }

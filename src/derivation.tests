@@ -120,3 +120,26 @@ test "every pair of conditions on a syllable matches the plain model's" {
     }
   }
 }
+
+// Returns the panel of a word's only rule.
+fn panel_of(sounds: Str, tones: Str, wording: Str) -> Text {
+  parsed = analysis.parse("word w\nsounds {sounds}\ntones {tones}\nrule R: {wording}")
+  word = parsed.words[0]
+  written(derive(word, parsed.rules)[1].panel, word.tone_labels)
+}
+
+test "labels and sounds are case-sensitive" {
+  expect panel_of("a", "H h", "delete h") == "(H) [h]"
+  expect panel_of("N a . n a", "H:1-2", "detach H from syllables with N") == "H:-1,2"
+}
+
+test "an accented letter in a rule matches the word's, however each is encoded" {
+  in_word = each("\u{e3}", "a\u{303}")
+  in_rule = each("\u{e3}", "a\u{303}")
+  expect panel_of("a . {in_word}", "H", "link H to syllables with {in_rule}") == "H:+2"
+  expect panel_of("a", "a {in_word}", "delete {in_rule}") == "(a) [\u{e3}]"
+}
+
+test "the grammar's own words aren't taken as labels" {
+  expect panel_of("a", "final tones H", "delete final tones") == "(final) (tones) [H]"
+}

@@ -1,5 +1,5 @@
 // These tests run the real main on a simulated machine.
-import server/scenarios { CommandResult, read_file, run_command, write_file }
+import server/scenarios { CommandResult, check_all_or_nothing, read_file, run_command, write_file }
 
 const source = "word ba\nsounds b a\ntones H:1 L\n"
 
@@ -57,5 +57,19 @@ test "a rule about a tone that no word has is drawn, with a warning" with scenar
     }
 
     expect (read_file("out.svg") else "").contains("3. C")
+  })
+}
+
+test "a save that's cut short leaves the old sheet, or all of the new one" with scenarios {
+  with_tool(() => {
+    write_file("out.svg", "old")
+    check_all_or_nothing("in -o out.svg")
+  })
+}
+
+test "--columns sets how many panels go in a row" with scenarios {
+  with_tool(() => {
+    expect run_command("in").stdout.count(">sounds</text>") == 1
+    expect run_command("in --columns 1").stdout.count(">sounds</text>") == 2
   })
 }

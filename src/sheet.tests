@@ -24,3 +24,13 @@ test "the number of columns can be chosen" {
   expect draw(parsed, 5).count(">sounds</text>") == 4
     and draw(parsed, 2).count(">sounds</text>") == 12
 }
+
+test "nothing that the researcher writes can become markup, or break the file as XML" {
+  odd = "<b>&\u{1}"
+  source = "title {odd}\nword {odd}\nsounds {odd}\ntones {odd}\nrule {odd}: delete {odd}"
+  svg = draw(analysis.parse(source), none)
+  expect not svg.contains("<b>") and not svg.contains("\u{1}")
+
+  // It's the title, the word, the rule's name and wording, three sounds and two tones.
+  expect svg.count("&lt;b&gt;&amp;\u{fffd}") == 9
+}
