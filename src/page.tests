@@ -126,3 +126,12 @@ test "the examples and some crowded words have room for everything" {
   columns: Int? = each(none, 1, 2, 100)
   check_room(svg.read(sheet.draw(analysis.parse(each(mende, downstep, crowded)), columns)))
 }
+
+test "the key names each kind of mark, just after a sample of it" {
+  page = svg.read(sheet.draw(analysis.parse(mende), none))
+  bottom = page.frames[page.frames.size - 1].border.bottom
+  key = page.other_marks.filter(mark => mark.area.top > bottom).sorted_by(mark => mark.area.right)
+  entries = key.filter(mark => mark.class is not "tone" | "cross")
+  expect entries.map(mark => if mark.class == "note" { mark.text } else { mark.class }).join(", ")
+    == "added, new link, removed, removed link, floating, floating tone, deleted, deleted tone"
+}

@@ -31,6 +31,12 @@ test "a neighbor is the next tone on the tier, and an adjacent one has no syllab
     == [0, 1]
 }
 
+test "a contour may have more than two tones" {
+  word = word_of("a . a", "L:1 H:1 L:1-2")
+  expect SyllablePattern { tests: [:state(:contour)] }.find(word.start, word.syllables)
+    == [true, false]
+}
+
 // Writes an x for each syllable that passes.
 fn syllables(tests: [SyllableTest]) -> Text {
   word = word_of("b a . t a . d i . a", "H:1 L:1-2")

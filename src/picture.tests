@@ -37,6 +37,12 @@ fn is_halfway(spot: Spot, line: Mark) -> Bool {
     and (line.start.y + line.end.y - 2 * spot.y).abs() <= 1
 }
 
+// A cross that wasn't turned with its line could have a stroke that lay along it.
+fn is_cross_on(cross: Mark, line: Mark) -> Bool {
+  slope = F64(line.end.y - line.start.y).atan2(F64(line.end.x - line.start.x)).to_degrees()
+  is_halfway(cross.start, line) and (F64(cross.degrees) - slope).abs() <= 1.0
+}
+
 fn Picture.of(frame: Frame) -> Picture {
   var picture = Picture {
     frame,
@@ -47,7 +53,7 @@ fn Picture.of(frame: Frame) -> Picture {
 
   crosses = marks_of(frame, "cross")
   for line in frame.marks.filter(mark => mark.class is "kept" | "added" | "removed") {
-    is_crossed = crosses.any(cross => is_halfway(cross.start, line))
+    is_crossed = crosses.any(cross => is_cross_on(cross, line))
     expect is_crossed == (line.class == "removed") and line.is_dashed == (line.class == "added")
     sign = if line.is_dashed { "+" } else if is_crossed { "-" } else { "" }
     if item_above(picture.tones, line.start) is some(upper) {
@@ -168,6 +174,7 @@ pub fn check_panels(frames: [Frame], model: Model, rules: [RuleSample]) {
   expect panels.map(panel => panel.written()) == model.panels(rules)
   for panel in panels {
     expect panel.written_sounds() == model.sounds()
+    expect panel.syllables.all(syllable => syllable.text == "σ")
     panel.check_order()
     panel.check_centering()
     panel.check_no_strays()

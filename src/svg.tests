@@ -12,6 +12,7 @@ pub data Mark {
   end: Spot,
   text: Text = "",
   is_dashed: Bool = false,
+  degrees: Int = 0,  // This is how far a cross is turned.
 }
 
 // A panel's border, and what's drawn as part of that panel.
@@ -70,6 +71,11 @@ fn read_text(element: Str, origin: Spot, class: Str) -> Mark {
   Mark { class, text, area: center.around(half_width, size / 2), start: center, end: center }
 }
 
+fn is_dashed(element: Str) -> Bool {
+  pattern = value(element, "stroke-dasharray") else return false
+  pattern.words().all(length => length.to_float() is some(pixels) and 1.0 <= pixels <= 10.0)
+}
+
 fn read_stroke(element: Str, origin: Spot, class: Str) -> Mark {
   // A mark with no color wouldn't be seen.
   expect value(element, "stroke") is some(color) and color.starts_with("#") and color != "#fff"
@@ -84,12 +90,13 @@ fn read_stroke(element: Str, origin: Spot, class: Str) -> Mark {
       bottom: max(start.y, end.y),
     }
 
-    return Mark { class, area, start, end, is_dashed: element.contains("stroke-dasharray") }
+    return Mark { class, area, start, end, is_dashed: is_dashed(element) }
   }
 
   if element.starts_with("<path") {
     expect value(element, "d") == "M-5 -5L5 5M-5 5L5 -5"
-    return Mark { class, area: origin.around(5, 5), start: origin, end: origin }
+    degrees = element.cut_text("rotate(").1?.cut(')').0.to_int() else panic("no angle in {element}")
+    return Mark { class, area: origin.around(5, 5), start: origin, end: origin, degrees }
   }
 
   // A ring that was filled would hide its tone.
