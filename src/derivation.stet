@@ -35,6 +35,8 @@ pub fn derive(word: Word, rules: [Rule]) -> List<Step> {
   for at, rule in rules {
     invariant steps.size == at + 1 and steps[at].panel.ends_at(tiers)
     invariant every done in 1..steps.size { follows(steps[done - 1].panel, steps[done].panel) }
+
+    // Each panel so far shows its own rule.
     invariant every done in 0..at { shows_rule(steps[done + 1].panel, rules[done], word) }
 
     after = rule.apply(word, tiers)

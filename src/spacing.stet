@@ -61,6 +61,7 @@ pub fn ToneRow.of(panel: Panel) -> ToneRow {
       }
     }
 
+    // Each shared tone so far has a cluster to itself.
     invariant every done in 0..at {
       every first: Size, last: Size {
         if panel.shares(panel.tones[done].number, first, last) {

@@ -46,12 +46,7 @@ proof fn one_more_turn(
   claim has_gone_through(rule, turns[..at + 1], word, before, next)
 
   tone = turns[at]
-  prove every done in turns[..at] { rule.has_moved(done, word, before, next) } by {
-    stays_moved(rule, done, tone, word, before, turn, next)
-  }
-
   allowed = rule.syllables.accepted(before, word.syllables)
-  prove is_untouched(tone, before, turn)
   match rule.action {
     :link(from) => { prove is_turn_of(tone, from, before, turn, next) }
     :spread(side, limit) =>
@@ -59,27 +54,6 @@ proof fn one_more_turn(
     :detach(branches) => cuts_alike(tone, branches, allowed, before, turn)
     :delete => {}
   }
-
-  prove rule.has_moved(tone, word, before, next)
-}
-
-// A tone that has had its turn isn't disturbed by a later one.
-proof fn stays_moved(
-  rule: Rule,
-  done: Size,
-  tone: Size,
-  word: Word,
-  before: Tiers,
-  turn: Tiers,
-  next: Tiers,
-) {
-  require rule.has_moved(done, word, before, turn)
-  require goes_before(rule.action, done, tone)
-  require every other: Size {
-    if other != tone { is_untouched(other, turn, next) }
-  }
-
-  claim rule.has_moved(done, word, before, next)
 }
 
 // A tone that spread earlier only moved away from this one, or up to its first link. So this one
@@ -104,6 +78,7 @@ proof fn spreads_alike(
   }
 }
 
+// Which links a tone loses doesn't depend on any other tone's.
 proof fn cuts_alike(tone: Size, branches: Branches, allowed: [Bool], before: Tiers, turn: Tiers) {
   require is_untouched(tone, before, turn)
   claim every link: Link {
