@@ -66,26 +66,39 @@ Some familiar rules:
     rule Stray Erasure: delete floating tones
 
 ## What's proved, and what's tested
-Proved, for every word and rule that the program finishes:
+Proved, for every word and rule that the program finishes. The proofs start from the words and rules
+as they were read, and stop at the panels and their layout.
 - Links between tones and syllables never cross, and nor do a panel's lines between them, counting
   the crossed-out ones. Tones keep their order.
-- A spreading tone gains exactly the accepted syllables that it can reach one after another, within
-  its limit and with no crossing. A linking tone gains exactly the first that it can reach.
-- A rule changes only the tones that it picked. Linking and spreading only add links, and detaching
-  only removes them.
-- A panel's marks are exactly the difference between the tiers before and after its rule, and each
-  panel starts from what the one before it left.
-- In the layout, tones stand in order and apart, a shared tone is midway between the first and last
+- A rule picks exactly the tones, and accepts exactly the syllables, that meet its conditions. It
+  changes no other tone.
+- Each tone that it picks does just what the table above says, in the rule's direction:
+  - A spreading tone gains the accepted syllables that it can reach one after another, within its
+    limit and with no crossing.
+  - A linking tone gains the first that it can reach, after the tones ahead of it have linked.
+  - A detached tone loses just the links that the rule names, and a deleted one leaves its tier
+    with all of its links.
+- The first panel shows the word's starting links, each panel starts from what the one before it
+  left, and each rule's panel marks exactly the changes that its rule makes. The first and last mark
+  no change. A tone is marked as floating or deleted just when it's left unattached.
+- In the layout, tones, syllables and sounds stand in order and apart, with room for the estimated
+  width of each tone's and sound's label. A shared tone is midway between the first and last
   syllables that it has lines to, and a syllable is centered over its sounds.
 
 Only tested:
-- Reading the file, which tones and syllables a rule picks, that rules and tones take their turns
-  in the right order and with the direction and limit that were written, and which links `detach`
-  and `delete` remove. Whole analyses are compared with a separate, plain model of the rules.
+- Reading the file. That includes refusing starting links that cross, keeping the rules in their
+  written order, and having `link` pick only floating tones unless it's told otherwise. Generated
+  analyses are typed out, and compared panel by panel with a separate, plain model of the rules.
 - That the SVG shows those panels and that layout, that a contour's tones are centered together,
-  and that syllables and sounds keep their order with no lines crossing between them. The tests read
-  the SVG back, and compare it with the model.
+  and that no lines cross between syllables and sounds. The tests read each label and mark back from
+  where it stands, and compare them with the model.
+- That panels stand in order under their word's name with the right captions, and that no panel or
+  writing overlaps another or is cut off by the sheet's edge.
+- The command line, the warnings, and that a failed or interrupted save leaves the old sheet or the
+  whole new one.
 
-The widths of labels are estimates, since the viewer chooses the font. Time grows with the square of
-a word's length: a word of 16,000 syllables takes about 4 seconds, and 10,000 ordinary words take
-under one.
+The widths of labels are estimates, since the viewer chooses the font. The proofs and the tests use
+the program's own estimate, so neither shows that a label fits in your font.
+
+Time grows with the square of a word's length: a word of 16,000 syllables takes about 4 seconds, and
+10,000 ordinary words take under one.
