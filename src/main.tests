@@ -1,4 +1,5 @@
 // These tests run the real main on a simulated machine.
+import file_details
 import server/scenarios { CommandResult, check_all_or_nothing, read_file, run_command, write_file }
 
 const source = "word ba\nsounds b a\ntones H:1 L\n"
@@ -45,6 +46,28 @@ test "a bad command line exits with 2, and a failed save with 3" with scenarios 
       == CommandResult { exit_code: 2, stderr: "tiers: the sheet would overwrite the analysis\n" }
     expect read_file("in") == source
     expect run_command("in -o nowhere/out.svg").exit_code == 3
+  })
+}
+
+// These are the ways that the analysis in the file "in" can reach the program.
+table Route | arguments: Str | input: Str {
+  named     | "in"           | ""
+  piped     | ""             | source
+  dash      | "-"            | source
+}
+
+fn Route.save_to(self, output: Str) -> CommandResult {
+  run_command("{@arguments} -o {output}", input: @input)
+}
+
+test "any output that can't be written exits with 3, however the analysis is given" with scenarios {
+  route = each(Route.all)
+  output = each("nowhere/out.svg", "in/out.svg", ".", "denied.svg", "loop", "x".repeat(300))
+  with_tool(() => {
+    write_file("denied.svg", "old")
+    file_details.make_symlink("loop", "loop")
+    scenarios.main_host().edit_disk(disk => { disk.denied = ["denied.svg"] })
+    expect route.save_to(output).exit_code == 3
   })
 }
 
