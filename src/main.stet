@@ -18,20 +18,22 @@ Options is cli.Cli {
 
 type Failure = bad_analysis(Text) | read_failed(Text) | write_failed(Text) | would_overwrite
 
-fn read_source(input: Path?, output: Path?) -> Text {
-  if input is some(from) and output is some(to) and io.is_same_file(from, to) {
-    fail Failure.would_overwrite
-  }
-
+fn read_source(input: Path?) -> Text {
   bytes = io.reader_or_stdin(input).read_all()
   bytes.into_text() else fail Failure.bad_analysis("the input isn't UTF-8")
 }
 
-fn run(options: Options) {
-  output = options.out?.path()
-  source = read_source(options.file?.path(), output) catch io.Error(e) {
-    fail Failure.read_failed("{e}")
+fn write_sheet(svg: Str, output: Path?, input: Path?) {
+  if input is some(from) and output is some(to) and io.is_same_file(from, to) {
+    fail Failure.would_overwrite
   }
+
+  io.save_or_print(output, add => add(svg))
+}
+
+fn run(options: Options) {
+  input = options.file?.path()
+  source = read_source(input) catch io.Error(e) { fail Failure.read_failed("{e}") }
 
   parsed = analysis.parse(source) catch BadLine { number, message } {
     fail Failure.bad_analysis("line {number}: {message}")
@@ -40,7 +42,9 @@ fn run(options: Options) {
   for warning in parsed.warnings() { io.print_error("tiers: warning: {warning}") }
 
   svg = sheet.draw(parsed, options.columns)
-  io.save_or_print(output, add => add(svg)) catch e { fail Failure.write_failed("{e}") }
+  write_sheet(svg, options.out?.path(), input) catch io.Error(e) {
+    fail Failure.write_failed("{e}")
+  }
 }
 
 fn report(exit_code: u8, message: Str) -> u8 {
