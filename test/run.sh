@@ -31,6 +31,9 @@ expect_text err 'line 3'
 expect_exit 2 "$PROGRAM" missing
 expect_text err 'no such file or folder'
 
+expect_exit 2 "$PROGRAM" -o in < in
+expect_text in 'tones H:1 L'
+
 ln -s loop loop
 expect_exit 3 "$PROGRAM" in -o loop
 
