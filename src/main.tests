@@ -71,6 +71,27 @@ test "any output that can't be written exits with 3, however the analysis is giv
   })
 }
 
+test "the analysis is never saved over, however it's given and by any of its names" with scenarios {
+  route = each(Route.all)
+  output = each("in", "./in", "/here/in", "link")
+  with_tool(() => {
+    file_details.make_symlink("in", "link")
+    expect route.save_to(output)
+      == CommandResult { exit_code: 2, stderr: "tiers: the sheet would overwrite the analysis\n" }
+    expect read_file("in") == source
+  })
+}
+
+test "any other file is saved over, even one that's nearly the analysis" with scenarios {
+  route = each(Route.all)
+  before = each("", source.replace("H", "M"), source.trim_suffix("\n"), "{source}\n")
+  with_tool(() => {
+    write_file("out.svg", before)
+    expect route.save_to("out.svg") == CommandResult {}
+    expect read_file("out.svg") == run_command("in").stdout
+  })
+}
+
 test "a rule about a tone that no word has is drawn, with a warning" with scenarios {
   with_tool(() => {
     rules = "rule A: delete h\nrule B: delete H,M\nrule C: delete tones after M,X\n"
