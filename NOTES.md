@@ -30,5 +30,5 @@
 - Labels and sounds are case-sensitive, and an accented letter matches however it's encoded.
 - In a rule, the grammar's own words, such as `final` or `tones`, are never taken as a tone's label
   where they could be read as grammar.
-- The sheet is never saved over the named analysis file, and a run that fails leaves an old sheet as
-  it was.
+- `-o` never saves the sheet over the analysis, whether that's named, redirected or piped in, nor
+  over an exact copy of it. A run that fails leaves an old sheet as it was.

@@ -23,11 +23,15 @@ fn read_source(input: Path?) -> Text {
   bytes.into_text() else fail Failure.bad_analysis("the input isn't UTF-8")
 }
 
-fn write_sheet(svg: Str, output: Path?, input: Path?) {
-  if input is some(from) and output is some(to) and io.is_same_file(from, to) {
-    fail Failure.would_overwrite
-  }
+// A pipe doesn't say which file it came from, so the analysis is also known by its contents.
+fn is_analysis(file: Path, input: Path?, source: Str) -> Bool {
+  if input is some(named) and io.is_same_file(named, file) { return true }
+  stat = io.stat(file) else return false
+  stat.kind == :file and stat.size == source.size and io.read(file) == source.bytes
+}
 
+fn write_sheet(svg: Str, output: Path?, input: Path?, source: Str) {
+  if output is some(file) and is_analysis(file, input, source) { fail Failure.would_overwrite }
   io.save_or_print(output, add => add(svg))
 }
 
@@ -42,7 +46,7 @@ fn run(options: Options) {
   for warning in parsed.warnings() { io.print_error("tiers: warning: {warning}") }
 
   svg = sheet.draw(parsed, options.columns)
-  write_sheet(svg, options.out?.path(), input) catch io.Error(e) {
+  write_sheet(svg, options.out?.path(), input, source) catch io.Error(e) {
     fail Failure.write_failed("{e}")
   }
 }
