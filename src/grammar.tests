@@ -56,6 +56,7 @@ table Faulty | wording: Str                      | message: Str {
   no_goal    | "link H"                          | "expected to after 'H', but the rule ends"
   no_end     | "detach H from its syllable"      | "expected first or last after 'its', but found 'syllable'"
   no_its     | "detach H from all but syllables" | "expected its after 'but', but found 'syllables'"
+  full_stop  | "spread H right onto syllables without b, d, g." | "expected sounds such as b,d,g after 'without', but found 'b,d,g.'"
   no_kind    | "link H to heavy syllables"       | "expected the word syllables, or a kind of them (toneless, toned, contour, initial, noninitial, final, nonfinal, penultimate) after 'to', but found 'heavy'"
 }
 
