@@ -75,3 +75,33 @@ test "a rule needs a name, and only its first colon ends that" {
   rule = parse_rule("Long Fall : link L to syllables with a:")
   expect rule.name == "Long Fall" and rule.syllables.tests == [:has_any(["a:"])]
 }
+
+// Returns each name of up to three of these characters, most of which mean something in a word.
+fn short_names() -> List<Text> {
+  characters: List<Text> = ["a", "1", ".", ":", "-", "#"]
+  pairs = characters.flat_map(first => characters.map(second => first + second))
+  characters + pairs + pairs.flat_map(pair => characters.map(third => pair + third))
+}
+
+fn is_accepted(wording: Str) -> Bool {
+  _ = parse_rule("Test: {wording}") catch _ { return false }
+  true
+}
+
+test "a rule can name just the sounds that a word can have" {
+  name = each(short_names())
+  is_possible = (word_of(name, "").syllables[0].sounds == [name]) catch _ { false }
+  for list in [name, "b, {name}", "{name}, b"] {
+    expect is_accepted("link H to syllables with {list}") == is_possible
+    expect is_accepted("link H to syllables without {list}") == is_possible
+  }
+}
+
+test "a rule can name just the tones that a word can have" {
+  name = each(short_names())
+  is_possible = (word_of("a", name).tone_labels == [name]) catch _ { false }
+  for list in [name, "L, {name}", "{name}, L"] {
+    expect is_accepted("delete {list}") == is_possible
+    expect is_accepted("delete H after {list}") == is_possible
+  }
+}
