@@ -22,6 +22,7 @@
 - A rule judges syllables as they were before it, except that `link` looks again for each tone.
 - A rule that changes nothing still gets its panel, which says "does not apply".
 - A rule about a tone that no word has gets a warning, and the sheet is still drawn.
+- A rule is refused if it names what no word could have: a sound with a dot, or a tone with a colon.
 - A word's syllables are evenly spaced, and they and its sounds stand still from panel to panel.
   Only tones move.
 - A tone is centered over its crossed-out lines too, so it moves only in the panel after it's cut.

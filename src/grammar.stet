@@ -95,7 +95,7 @@ fn Reader.tone_kind(edit self) -> ToneKind {
   }
 
   if @skip("tone") or @skip("tones") { return ToneKind { states } }
-  ToneKind { states, labels: @list("a tone such as H, or the word tones") }
+  ToneKind { states, labels: @list("a tone such as H, or the word tones", ":") }
 }
 
 fn Reader.syllables(edit self) -> SyllablePattern {
@@ -115,8 +115,8 @@ fn Reader.syllables(edit self) -> SyllablePattern {
     tests.push(:at(@count() - 1))
   }
 
-  if @skip("with") { tests.push(:has_any(@list("sounds such as b,d,g"))) }
-  if @skip("without") { tests.push(:has_none(@list("sounds such as b,d,g"))) }
+  if @skip("with") { tests.push(:has_any(@sounds())) }
+  if @skip("without") { tests.push(:has_none(@sounds())) }
   SyllablePattern { tests }
 }
 
@@ -146,10 +146,13 @@ fn Reader.count(edit self) -> Size {
   fail @expected("a number from 1 up")
 }
 
-fn Reader.list(edit self, what: Str) -> List<Text> {
+fn Reader.sounds(edit self) -> List<Text> { @list("sounds such as b,d,g", ".") }
+
+// In a word, `ending` ends an item of this kind. So an item that has it could never match.
+fn Reader.list(edit self, what: Str, ending: Str) -> List<Text> {
   word = @peek() else fail @expected(what)
   items = word.split(',').map(item => copy item)
-  if items.any(item => item.is_empty()) { fail @expected(what) }
+  if items.any(item => item.is_empty() or item.contains(ending)) { fail @expected(what) }
   @at += 1
   items
 }
