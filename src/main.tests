@@ -31,9 +31,9 @@ test "a mistake in the analysis exits with 1, and leaves the old sheet alone" wi
 
     expect read_file("out.svg") == "old"
 
-    write_file("latin1", [u8(0xe9)])
+    write_file("latin1", concat(["word a\nsounds ", [u8(0xe9)], "\ntones H\n"]))
     expect run_command("latin1")
-      == CommandResult { exit_code: 1, stderr: "tiers: the input isn't UTF-8\n" }
+      == CommandResult { exit_code: 1, stderr: "tiers: line 2: the input isn't UTF-8\n" }
   })
 }
 
