@@ -16,7 +16,7 @@ Options is cli.Cli {
   file as "FILE", out as "-o --out SVG", columns as "--columns N"
 }
 
-type Failure = bad_analysis(Text) | read_failed(Text) | write_failed(Text) | would_overwrite
+type Failure = bad_analysis(BadLine) | read_failed(Text) | write_failed(Text) | would_overwrite
 
 fn read_source(input: Path?) -> Text {
   bytes = io.reader_or_stdin(input).read_all()
@@ -39,9 +39,7 @@ fn run(options: Options) {
   input = options.file?.path()
   source = read_source(input) catch io.Error(e) { fail Failure.read_failed("{e}") }
 
-  parsed = analysis.parse(source) catch BadLine { number, message } {
-    fail Failure.bad_analysis("line {number}: {message}")
-  }
+  parsed = analysis.parse(source) catch line { fail Failure.bad_analysis(line) }
 
   for warning in parsed.warnings() { io.print_error("tiers: warning: {warning}") }
 
@@ -59,7 +57,7 @@ fn main() -> u8 {
   options = cli.read<Options>("tiers") catch e { return cli.report(e) }
   run(options) catch failure {
     return match failure {
-      :bad_analysis(message) => report(1, message)
+      :bad_analysis(line) => report(1, "line {line.number}: {line.message}")
       :read_failed(message) => report(2, message)
       :would_overwrite => report(2, "the sheet would overwrite the analysis")
       :write_failed(message) => report(3, message)
