@@ -12,6 +12,13 @@ pub data BadLine { number: Int, message: Text }
 // A word takes three lines, which have to come in this order.
 type Expecting = any_entry | sounds(title: Text) | tones(title: Text, syllables: List<Syllable>)
 
+pub fn decode(bytes: [u8]) -> Text {
+  if bytes.utf8() is some(text) { return copy text }
+  index = bytes.split('\n').list().find_where(line => line.utf8() is none)
+    else panic("valid lines make a valid text")
+  fail BadLine { number: index + 1, message: "the input isn't UTF-8" }
+}
+
 pub fn parse(source: Str) -> Analysis {
   // A letter with an accent is the same sound or tone, however the keyboard encoded it.
   text = unicode.nfc(source.trim_prefix("\u{feff}"))

@@ -94,3 +94,14 @@ test "a tone that only a later word has gets no warning" {
   words = "word a\nsounds a\ntones H\nword b\nsounds a\ntones L\n"
   expect parse("{words}rule A: delete L after H").warnings().is_empty()
 }
+
+test "the first line that isn't UTF-8 is the one reported" {
+  good_lines = each(0..3)
+  rest = concat([[u8(each(0x80, 0xc3, 0xff))], each("", "\n", "a\r\n")])
+  _ = decode(concat(["# é\n".repeat(good_lines), rest, rest])) catch bad {
+    expect bad.number == good_lines + 1
+    return
+  }
+
+  expect false
+}

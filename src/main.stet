@@ -20,7 +20,7 @@ type Failure = bad_analysis(BadLine) | read_failed(Text) | write_failed(Text) | 
 
 fn read_source(input: Path?) -> Text {
   bytes = io.reader_or_stdin(input).read_all()
-  bytes.into_text() else fail Failure.bad_analysis("the input isn't UTF-8")
+  analysis.decode(bytes) catch line { fail Failure.bad_analysis(line) }
 }
 
 // A pipe doesn't say which file it came from, so the analysis is also known by its contents.
