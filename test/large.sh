@@ -38,3 +38,19 @@ check_sheet() {
 
 check_sheet 2000 4
 check_sheet 1 4000
+
+# Draws a word of 6,000 syllables, given an awk expression for the ith of 6,000 pieces of its tones
+# line. That takes a second or two if time grows with the square, and minutes if with the cube.
+check_time() {
+  awk 'BEGIN {
+    n = 6000
+    printf "word w\nsounds a"
+    for (i = 1; i < n; i++) printf " . a"
+    printf "\ntones H:1"
+    for (i = 1; i <= n; i++) printf "%s", '"$1"'
+    print ""
+  }' > long.tiers
+  timeout 40 "$PROGRAM" long.tiers -o sheet.svg || { echo "failed or too slow: $1"; exit 1; }
+}
+
+check_time '",1-" n'
