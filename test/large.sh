@@ -44,6 +44,10 @@ check_sheet 1 4000
 check_time() {
   awk 'BEGIN {
     n = 6000
+    print "rule A: link tones to toneless syllables"
+    print "rule B: spread tones right"
+    print "rule C: detach shared tones from all but its first syllable"
+    print "rule D: delete tones after adjacent tones"
     printf "word w\nsounds a"
     for (i = 1; i < n; i++) printf " . a"
     printf "\ntones H:1"
@@ -53,4 +57,9 @@ check_time() {
   timeout 40 "$PROGRAM" long.tiers -o sheet.svg || { echo "failed or too slow: $1"; exit 1; }
 }
 
-check_time '",1-" n'
+check_time '" L"'             # floating tones
+check_time '" L:" i'          # a tone for each syllable
+check_time '" L:" n'          # one great contour
+check_time '"," (n + 1 - i)'  # one tone, with its links written backward
+check_time '"," i "-" n'      # ranges that overlap
+check_time '",1-" n'          # ranges that repeat
