@@ -59,6 +59,8 @@ pub fn Tiers.attach(edit self, link: Link) -> Bool {
 
   claim @tones == old @tones and @syllable_count == old @syllable_count
 
+  // A word's ranges may name a link many times, and only the first needs the search.
+  if @links.has(link) { return true }
   for other in @links {
     if other.tone < link.tone and other.syllable > link.syllable { return false }
     if other.tone > link.tone and other.syllable < link.syllable { return false }
