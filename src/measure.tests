@@ -5,7 +5,7 @@ test "a tone mark doesn't narrow a wide letter, and an arrow is as wide as in a 
 }
 
 // These were measured in Chromium, in Liberation Serif, with DejaVu Serif for what that lacks. They
-// are all the Latin, IPA, Greek and Cyrillic letters, punctuation and simple arrows that were wider
+// are the usual Latin, IPA, Greek and Cyrillic letters, punctuation and arrows that were wider
 // than 0.7 em, by their widths in tenths of an em, rounded up.
 const measured: List<(Int, Text)> = [
   (8, "&ADGHKNOQUVXYmw©®¼½¾ÀÁÂÃÄÅÐÑÒÓÔÕÖØÙÚÛÜÝĀĂĄĎĐĜĞĠĢĤĦĲĶŃŅŇŊŌŎŐœŨŪŬŮ"),
