@@ -32,6 +32,8 @@ test "spread" {
 
 test "detach" {
   expect applied("detach L after H before H", "H:1 L:2 H:3 L:4") == "H:1 (L):-2 H:3 L:4"
+  expect applied("detach H", "H:1-3 L:4") == "(H):-1,-2,-3 L:4"
+  expect applied("detach H from all nonfinal syllables", "H:2-4") == "H:-2,-3,4"
   expect applied("detach L from contour syllables", "H:1-2 L:2-3") == "H:1,2 L:-2,3"
   expect applied("detach shared H from its first syllable", "H:1-3 H:4") == "H:-1,2,3 H:4"
   expect applied("detach H from all but its last syllable", "H:1-3 H:4") == "H:-1,-2,3 H:4"

@@ -140,7 +140,7 @@ fn first_or_last(end: Direction) -> Text {
   if end == :left { "first" } else { "last" }
 }
 
-fn RuleSample.wording(self) -> Text {
+pub fn RuleSample.wording(self) -> Text {
   tones = @clauses().tone_wording()
   syllables = @clauses().syllable_wording()
   match @verb {

@@ -102,7 +102,8 @@ test "each word's panels stand in order under its name, with room for everything
     for number in 1..count - 1 {
       expect caption(frames[number], "heading") == "{number}. {rule_name.text}"
       is_marked = frames[number].marks.any(mark => mark.class is "added" | "cross" | "deleted")
-      expect is_marked == (caption(frames[number], "note") != "does not apply")
+      wording = rules[number - 1].wording().words().list().join(" ")
+      expect caption(frames[number], "note") == if is_marked { wording } else { "does not apply" }
     }
   }
 }
