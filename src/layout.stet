@@ -49,6 +49,7 @@ pub fn Layout.of(word: Word, panels: [Panel]) -> Layout {
   claim every centers in result.tone_centers { are_apart(centers, 2 * result.tone_radius + 1) }
   claim circle_radius <= result.tone_radius
     and are_narrower(word.tone_labels, 2 * result.tone_radius)
+  claim every label in word.tone_labels { label_radius(label) <= result.tone_radius }
 
   // Each sound fits in its place, and each syllable has a place for all of its sounds.
   claim every syllable in word.syllables {
