@@ -1,6 +1,14 @@
 # Notes
 
 ## Open questions about the spec
+- **Should `after` and `before` chain?** They don't: each describes the picked tone's own neighbor.
+  So `delete H after H after H` leaves one H of three, and `delete L after H after L` never applies.
+  They could chain, or two on one side could be refused.
+- **Should every name that no word has get a warning?** Only a list of tones that are all missing
+  does. So `delete H, L.` quietly spares L, and `without g` quietly lets IPA's `ɡ` through. Warning
+  of each would be noisy when one set of rules is tried on a few words.
+- **Should `link linked H` pass over the syllables that H already has?** It doesn't, so if the first
+  that it can reach is its own, it gains nothing.
 - **Does spreading pass onto a syllable that already has a tone?** The spec only stops it at a
   crossing, so it does, and makes a contour. A rule can ask for toneless syllables alone.
 - **Does a floating tone block spreading?** It has no link to cross, so it doesn't.
@@ -21,13 +29,16 @@
 - A rule picks all of its tones before it changes any, so `delete H after H` leaves one H of three.
 - A rule judges syllables as they were before it, except that `link` looks again for each tone.
 - A rule that changes nothing still gets its panel, which says "does not apply".
-- A rule about a tone that no word has gets a warning, and the sheet is still drawn.
+- Spreading starts from a tone's outermost link, so it doesn't fill a gap between two of its links.
+- A rule gets a warning if no word has any of the tones in one of its lists, and the sheet is still
+  drawn.
 - A rule is refused if it names what no word could have: a sound with a dot, or a tone with a colon.
 - A word's syllables are evenly spaced, and they and its sounds stand still from panel to panel.
   Only tones move.
 - A tone is centered over its crossed-out lines too, so it moves only in the panel after it's cut.
 - A deleted tone is struck through in its rule's panel, and isn't in later ones.
 - A floating tone whose label is too long for a circle gets an oval.
+- A line ends with LF or CR LF, and a lone CR is a space. A `#` later in a line is ordinary text.
 - Labels and sounds are case-sensitive, and an accented letter matches however it's encoded.
 - In a rule, the grammar's own words, such as `final` or `tones`, are never taken as a tone's label
   where they could be read as grammar.

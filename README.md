@@ -11,7 +11,7 @@ and deleted tones are struck through.
 
 `--columns` sets how many panels go in a row. The exit code is 1 for a mistake in the analysis,
 which is reported with its line, 2 for a bad command line or a file that can't be read, and 3 if the
-sheet couldn't be written.
+sheet couldn't be written. A pipe that closes early, as with `| head`, ends it quietly with 141.
 
 ## Writing an analysis
 
@@ -44,7 +44,8 @@ optional, and a rule that names no syllables accepts any.
 **TONES** is a label, a list such as `H,M`, or the word `tones`.
 - Before it can come `floating`, `linked`, `shared` (linked to several syllables), and `initial` or
   `final` (on the tone tier).
-- After it can come `after` or `before` and the neighboring tone, described in the same way. An
+- After it can come `after` or `before` and the neighboring tone, described by its label and the
+  words above. Each is about the picked tone, so `L after H before H` is an L between two Hs. An
   `adjacent` neighbor is also linked to the same syllable or the next one.
 - `first` or `last`, at the very start, picks just one of the tones that match.
 
@@ -75,30 +76,34 @@ as they were read, and stop at the panels and their layout.
 - Each tone that it picks does just what the table above says, in the rule's direction:
   - A spreading tone gains the accepted syllables that it can reach one after another, within its
     limit and with no crossing.
-  - A linking tone gains the first that it can reach, after the tones ahead of it have linked.
+  - A linking tone gains the first that it can reach, after the tones ahead of it have linked,
+    unless it has that link already.
   - A detached tone loses just the links that the rule names, and a deleted one leaves its tier
     with all of its links.
 - The first panel shows the word's starting links, each panel starts from what the one before it
   left, and each rule's panel marks exactly the changes that its rule makes. The first and last mark
   no change. A tone is marked as floating or deleted just when it's left unattached.
 - In the layout, tones, syllables and sounds stand in order and apart, with room for the estimated
-  width of each tone's and sound's label. A shared tone is midway between the first and last
-  syllables that it has lines to, and a syllable is centered over its sounds.
+  width of each tone's and sound's label, and for each tone's ring. A shared tone is midway between
+  the first and last syllables that it has lines to, and a syllable is centered over its sounds.
 
 Only tested:
 - Reading the file. That includes refusing starting links that cross, keeping the rules in their
   written order, and having `link` pick only floating tones unless it's told otherwise. Generated
   analyses are typed out, and compared panel by panel with a separate, plain model of the rules.
-- That the SVG shows those panels and that layout, that a contour's tones are centered together,
-  and that no lines cross between syllables and sounds. The tests read each label and mark back from
-  where it stands, and compare them with the model.
+- That the SVG shows those panels and that layout, that a tone with one line stands over its
+  syllable, that a contour's tones are centered together, and that no lines cross between syllables
+  and sounds. The tests read each label and mark back from where it stands, and compare them with
+  the model.
 - That panels stand in order under their word's name with the right captions, and that no panel or
   writing overlaps another or is cut off by the sheet's edge.
-- The command line, the warnings, and that a failed or interrupted save leaves the old sheet or the
-  whole new one.
+- The command line, the warnings, that the analysis isn't saved over, and that a failed or
+  interrupted save leaves the old sheet or the whole new one.
 
-The widths of labels are estimates, since the viewer chooses the font. The proofs and the tests use
-the program's own estimate, so neither shows that a label fits in your font.
+The widths of labels are estimates, since the viewer chooses the font. The proofs and the layout's
+tests use the program's own estimate. That's compared with one serif font's wide Latin, IPA, Greek
+and Cyrillic letters, so nothing shows that a label fits in another font or script.
 
 Time grows with the square of a word's length: a word of 16,000 syllables takes about 4 seconds, and
-10,000 ordinary words take under one.
+10,000 ordinary words take under one. The sheet is built in memory, which takes about twice its
+size: 10,000 words with 10 rules make a sheet of 300 MB.
