@@ -58,7 +58,6 @@ table Faulty | wording: Str                      | message: Str {
   no_goal    | "link H"                          | "expected to after 'H', but the rule ends"
   no_end     | "detach H from its syllable"      | "expected first or last after 'its', but found 'syllable'"
   no_its     | "detach H from all but syllables" | "expected its after 'but', but found 'syllables'"
-  full_stop  | "spread H right onto syllables without b, d, g." | "expected sounds such as b,d,g after 'without', but found 'b,d,g.'"
   no_kind    | "link H to heavy syllables"       | "expected the word syllables, or a kind of them (toneless, toned, contour, initial, noninitial, final, nonfinal, penultimate) after 'to', but found 'heavy'"
 }
 
@@ -76,6 +75,12 @@ test "a rule needs a name, and only its first colon ends that" {
   expect parse_rule(each("delete H", ": delete H")) fails Mistake { .. }
   rule = parse_rule("Long Fall : link L to syllables with a:")
   expect rule.name == "Long Fall" and rule.syllables.tests == [:has_any(["a:"])]
+}
+
+test "a full stop isn't taken as part of a rule's last sound" {
+  expect parse_rule("Test: spread H right onto syllables without b, d, g.") fails Mistake {
+    message: "expected sounds such as b,d,g after 'without', but found 'b,d,g.'",
+  }
 }
 
 // Returns each name of up to three of these characters, most of which mean something in a word.
