@@ -121,11 +121,16 @@ test "every pair of conditions on a syllable matches the plain model's" {
   }
 }
 
+fn panels_of(sounds: Str, tones: Str, wordings: [Str]) -> List<Text> {
+  rules = wordings.map(wording => "rule R: {wording}\n").join("")
+  parsed = analysis.parse("word w\nsounds {sounds}\ntones {tones}\n{rules}")
+  word = parsed.words[0]
+  derive(word, parsed.rules).map(step => written(step.panel, word.tone_labels))
+}
+
 // Returns the panel of a word's only rule.
 fn panel_of(sounds: Str, tones: Str, wording: Str) -> Text {
-  parsed = analysis.parse("word w\nsounds {sounds}\ntones {tones}\nrule R: {wording}")
-  word = parsed.words[0]
-  written(derive(word, parsed.rules)[1].panel, word.tone_labels)
+  panels_of(sounds, tones, [wording])[1]
 }
 
 test "labels and sounds are case-sensitive" {
@@ -142,4 +147,38 @@ test "an accented letter in a rule matches the word's, however each is encoded" 
 
 test "the grammar's own words aren't taken as labels" {
   expect panel_of("a", "final tones H", "delete final tones") == "(final) (tones) [H]"
+}
+
+// Returns the surface tones of a word that has one rule.
+fn surface_of(sounds: Str, tones: Str, wording: Str) -> Text {
+  panels_of(sounds, tones, [wording])[2]
+}
+
+const kulama = "k u . l a . m a"
+const kulamato = "k u . l a . m a . t o"
+
+test "a second before describes the tone past the next one" {
+  expect surface_of(kulamato, "H:1 L:2 H:3 L:4", "spread H before L before H right by 1")
+    == "H:1,2 L:2 H:3 L:4"
+}
+
+test "a chain is judged before any tone changes" {
+  expect surface_of(kulamato, "H:1 H:2 H:3 H:4", "delete H after H after H") == "H:1 H:2"
+}
+
+test "in a chain, an adjacent neighbor is next to the one before it" {
+  wording = "delete H after adjacent H after adjacent H"
+  expect surface_of(kulamato, "H:1 H:3 H:4", wording) == "H:1 H:3 H:4"
+  expect surface_of(kulamato, "H:2 H:3 H:4", wording) == "H:2 H:3"
+}
+
+test "a chain counts each side alone, counts floating tones, and needs enough tones" {
+  wording = "delete H after floating L before M after H"
+  expect surface_of(kulama, "H:1 L H:2 M:3", wording) == "H:1 (L) M:3"
+  expect surface_of(kulama, "L H:2 M:3", wording) == "(L) H:2 M:3"
+}
+
+test "a chain doesn't count a tone that an earlier rule deleted" {
+  panels = panels_of(kulamato, "H:1 M:2 H:3 L:4 H L", ["delete M", "delete L after H after H"])
+  expect panels[2] == "H:1 H:3 [L]:-4 (H) (L)"
 }
