@@ -108,6 +108,37 @@ test "every pair of conditions on a tone matches the plain model's" {
   }
 }
 
+// Its tones are "h:1 l:2 h:2-3 h:5 l:6 h:7", so all but one pair are adjacent.
+const linked_word = WordSample {
+  syllables: [[:a], [:a], [:a], [:a], [:a], [:a], [:a]],
+  tones: [
+    ToneSample { label: :h, advance: 0, shape: :single },
+    ToneSample { label: :l, advance: 1, shape: :single },
+    ToneSample { label: :h, advance: 0, shape: :double },
+    ToneSample { label: :h, advance: 2, shape: :single },
+    ToneSample { label: :l, advance: 1, shape: :single },
+    ToneSample { label: :h, advance: 1, shape: :single },
+  ],
+}
+
+test "every chain of three or four neighbors matches the plain model's" {
+  var neighbors = List<Qualifier>()
+  for context in Context.all {
+    neighbors.extend([:neighbor(context, [], []), :neighbor(context, [], [:h])])
+  }
+
+  word = each(varied_word, linked_word)
+  (first, second) = (each(neighbors), each(neighbors))
+  for third in neighbors {
+    check_against_model(word, [RuleSample { verb: :delete, qualifiers: [first, second, third] }])
+    for fourth in neighbors {
+      check_against_model(word, [
+        RuleSample { verb: :delete, qualifiers: [first, second, third, fourth] },
+      ])
+    }
+  }
+}
+
 test "every pair of conditions on a syllable matches the plain model's" {
   var qualifiers: List<Qualifier> = [:position(0), :position(2)]
   for target in Target.all { qualifiers.push(:target(target)) }

@@ -170,14 +170,22 @@ fn Model.fits(self, verb: Verb, clauses: Clauses, at: Int) -> Bool {
   may_be_linked = clauses.kind.conditions.has(:linked) or clauses.kind.conditions.has(:shared)
   if verb is :link(_) and not may_be_linked and links.size > 0 { return false }
 
-  for (context, kind) in clauses.neighbors {
-    other = if context is :after | :after_adjacent { at - 1 } else { at + 1 }
+  // This lays the rule out as the run of tones that it describes, and holds that against the tier.
+  afters = clauses.neighbors.filter(((context, _)) => context is :after | :after_adjacent)
+  befores = clauses.neighbors.filter(((context, _)) => context is :before | :before_adjacent)
+  start = at - afters.size
+  for offset, (context, kind) in afters.reversed() + befores {
+    other = if offset < afters.size { start + offset } else { start + offset + 1 }
     if not @is_of_kind(kind, other) { return false }
-    is_near = links.any(a => @tones[other].links.any(b => (a - b).abs() <= 1))
-    if context is :after_adjacent | :before_adjacent and not is_near { return false }
+    if context == :after_adjacent and not @are_near(other, other + 1) { return false }
+    if context == :before_adjacent and not @are_near(other - 1, other) { return false }
   }
 
   @is_of_kind(clauses.kind, at)
+}
+
+fn Model.are_near(self, left: Int, right: Int) -> Bool {
+  @tones[left].links.any(a => @tones[right].links.any(b => (a - b).abs() <= 1))
 }
 
 fn Model.accepts(self, clauses: Clauses, syllable: Int) -> Bool {

@@ -57,9 +57,26 @@ spec fn Neighbor.stands_by(self, tiers: Tiers, labels: [Text], tone: Size) -> Bo
   }
 }
 
+// Whether one of the neighbors stands where it should for the tone at this place on the tier. Each
+// earlier neighbor on the same side puts it one tone further out.
+spec fn is_in_place(
+  neighbors: [Neighbor],
+  index: Int,
+  tiers: Tiers,
+  labels: [Text],
+  at: Int,
+) -> Bool {
+  neighbor = neighbors.get(index) else return false
+  passed = neighbors[..index].count(earlier => earlier.side == neighbor.side)
+  tiers.tones.get(if neighbor.side == :left { at - passed } else { at + passed }) is some(nearer)
+    and neighbor.stands_by(tiers, labels, nearer)
+}
+
 spec fn TonePattern.describes(self, tiers: Tiers, labels: [Text], tone: Size) -> Bool {
-  @kind.describes(tiers, labels, tone)
-    and every neighbor in @neighbors { neighbor.stands_by(tiers, labels, tone) }
+  @kind.describes(tiers, labels, tone) and any at, other in tiers.tones {
+    other == tone
+      and every index in 0..@neighbors.size { is_in_place(@neighbors, index, tiers, labels, at) }
+  }
 }
 
 pub spec fn TonePattern.picks(self, tiers: Tiers, labels: [Text], tone: Size) -> Bool {
