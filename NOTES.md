@@ -1,9 +1,6 @@
 # Notes
 
 ## Open questions about the spec
-- **Should `after` and `before` chain?** They don't: each describes the picked tone's own neighbor.
-  So `delete H after H after H` leaves one H of three, and `delete L after H after L` never applies.
-  They could chain, or two on one side could be refused.
 - **Should every name that no word has get a warning?** Only a list of tones that are all missing
   does. So `delete H, L.` quietly spares L, and `without g` quietly lets IPA's `ɡ` through. Warning
   of each would be noisy when one set of rules is tried on a few words.
@@ -24,6 +21,8 @@
    links are crossed out, and tones that are left unattached are circled.
 5. A rule changes only the tones that it names.
 6. A shared tone sits centered over its syllables, and a syllable over its sounds.
+7. A rule picks a tone just when every neighbor that it describes stands where the rule says. Each
+   `after` is one tone further left than the last, and each `before` one further right.
 
 ## Other rules that a user would notice
 - A rule picks all of its tones before it changes any, so `delete H after H` leaves one H of three.

@@ -45,8 +45,12 @@ optional, and a rule that names no syllables accepts any.
 - Before it can come `floating`, `linked`, `shared` (linked to several syllables), and `initial` or
   `final` (on the tone tier).
 - After it can come `after` or `before` and the neighboring tone, described by its label and the
-  words above. Each is about the picked tone, so `L after H before H` is an L between two Hs. An
-  `adjacent` neighbor is also linked to the same syllable or the next one.
+  words above. An `adjacent` neighbor is also linked to the same syllable or the next one.
+- Neighbors chain, to any length. Each further `after` describes the next tone to the left again,
+  and each further `before` the next to the right, so `H before L before H` is the first H of H L H.
+  Each side is counted alone, so `L after H before H` is an L between two Hs. A floating tone counts
+  like any other, and if the tier runs out, the tone isn't picked. In a chain, `adjacent` is about
+  that neighbor and the tone next to it on the way back to the picked one.
 - `first` or `last`, at the very start, picks just one of the tones that match.
 
 **SYLLABLES** is the word `syllables` or `syllable`.
@@ -71,8 +75,8 @@ Proved, for every word and rule that the program finishes. The proofs start from
 as they were read, and stop at the panels and their layout.
 - Links between tones and syllables never cross, and nor do a panel's lines between them, counting
   the crossed-out ones. Tones keep their order.
-- A rule picks exactly the tones, and accepts exactly the syllables, that meet its conditions. It
-  changes no other tone.
+- A rule picks exactly the tones, and accepts exactly the syllables, that meet its conditions,
+  with each neighbor in its place along its chain. It changes no other tone.
 - Each tone that it picks does just what the table above says, in the rule's direction:
   - A spreading tone gains the accepted syllables that it can reach one after another, within its
     limit and with no crossing.

@@ -10,7 +10,8 @@ pub data ToneKind { states: List<ToneState> = [], labels: List<Text> = [] }
 // The next tone on one side. An adjacent one is also linked to the same syllable or the next.
 pub data Neighbor { side: Side, kind: ToneKind, is_adjacent: Bool }
 
-// With `only`, just the leftmost or rightmost match counts.
+// The neighbors are in their written order, and those on each side form a chain that leads away
+// from the tone. With `only`, just the leftmost or rightmost match counts.
 pub data TonePattern { kind: ToneKind, neighbors: List<Neighbor> = [], only: Side? = none }
 
 // These say what README.md means by a pattern. They go by the links themselves, and share no helper
@@ -101,10 +102,7 @@ pub fn TonePattern.find(self, tiers: Tiers, labels: [Text]) -> List<Size> {
       found.has(done) == (tiers.tones[..at].has(done) and @describes(tiers, labels, done))
     }
 
-    if @kind.matches(tiers, labels, at)
-        and @neighbors.all(next => next.is_beside(tiers, labels, at)) {
-      found.push(tone)
-    }
+    if @kind.matches(tiers, labels, at) and @has_neighbors(tiers, labels, at) { found.push(tone) }
   }
 
   side = @only else return found
@@ -123,6 +121,25 @@ fn ToneKind.matches(self, tiers: Tiers, labels: [Text], at: Size) -> Bool {
     :initial => at == 0
     :final => at == tiers.tones.size - 1
   })
+}
+
+fn TonePattern.has_neighbors(self, tiers: Tiers, labels: [Text], at: Size) -> Bool {
+  require at < tiers.tones.size
+  claim result
+    == every index in 0..@neighbors.size { is_in_place(@neighbors, index, tiers, labels, at) }
+
+  // These are the ends of the run of tones that has matched so far.
+  var left = at, right = at
+  for index, neighbor in @neighbors {
+    invariant left == at - @neighbors[..index].count(done => done.side == :left)
+    invariant right == at + @neighbors[..index].count(done => done.side == :right)
+
+    end = if neighbor.side == :left { left } else { right }
+    if not neighbor.is_beside(tiers, labels, end) { return false }
+    if neighbor.side == :left { left -= 1 } else { right += 1 }
+  }
+
+  true
 }
 
 fn Neighbor.is_beside(self, tiers: Tiers, labels: [Text], at: Size) -> Bool {
