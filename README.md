@@ -109,5 +109,6 @@ tests use the program's own estimate. That's compared with one serif font's wide
 and Cyrillic letters, so nothing shows that a label fits in another font or script.
 
 Time grows with the square of a word's length: a word of 16,000 syllables takes about 4 seconds, and
-10,000 ordinary words take under one. The sheet is built in memory, which takes about twice its
-size: 10,000 words with 10 rules make a sheet of 300 MB.
+10,000 ordinary words take under one. A chain multiplies a rule's time by its length: 1,000 adjacent
+neighbors take about 2 seconds on a word of 2,000 tones. The sheet is built in memory, which takes
+about twice its size: 10,000 words with 10 rules make a sheet of 300 MB.

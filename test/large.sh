@@ -63,3 +63,18 @@ check_time '" L:" n'          # one great contour
 check_time '"," (n + 1 - i)'  # one tone, with its links written backward
 check_time '"," i "-" n'      # ranges that overlap
 check_time '",1-" n'          # ranges that repeat
+
+# Of 1,500 Hs in a row, all but the first 400 and the last 300 have this chain of neighbors. The key
+# has one more deleted tone.
+awk 'BEGIN {
+  printf "rule Chain: delete H"
+  for (i = 0; i < 100; i++) {
+    printf " after adjacent H before H after H before adjacent H after H before H after H"
+  }
+  printf "\nword w\nsounds a"
+  for (i = 1; i < 1500; i++) printf " . a"
+  printf "\ntones"
+  for (i = 1; i <= 1500; i++) printf " H:%d", i
+  print ""
+}' | "$PROGRAM" -o sheet.svg
+expect_count deleted 801
