@@ -213,3 +213,11 @@ test "a chain doesn't count a tone that an earlier rule deleted" {
   panels = panels_of(kulamato, "H:1 M:2 H:3 L:4 H L", ["delete M", "delete L after H after H"])
   expect panels[2] == "H:1 H:3 [L]:-4 (H) (L)"
 }
+
+test "a name that no word has matches nothing, and the rest of its list still counts" {
+  blocking = "spread H right onto syllables without b, d, g"
+  bridge = "spread H before L before H, Hi right onto syllables with l, nn"
+  expect surface_of("b a . ɡ a . l a", "H:1", blocking) == "H:1,2,3"
+  expect surface_of("k u . l a", "H:1 L:2", "delete H, Lo") == "L:2"
+  expect surface_of("k u . l a", "H:1 L:2", bridge) == "H:1 L:2"
+}

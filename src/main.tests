@@ -97,10 +97,55 @@ test "a rule about a tone that no word has is drawn, with a warning" with scenar
     rules = "rule A: delete h\nrule B: delete H,M\nrule C: delete tones after M,X\n"
     expect run_command("-o out.svg", input: "{source}{rules}") == CommandResult {
       stderr: "tiers: warning: the rule 'A' needs the tone h, which no word has\n"
+        + "tiers: warning: the rule 'B' names tones that no word has: M\n"
         + "tiers: warning: the rule 'C' needs the tone M or X, which no word has\n",
     }
 
     expect (read_file("out.svg") else "").contains("3. C")
+  })
+}
+
+// Returns the warnings for one rule and one word, and checks that the sheet is drawn all the same.
+fn warnings_of(rule: Str, sounds: Str, tones: Str) -> Text {
+  input = "rule {rule}\nword w\nsounds {sounds}\ntones {tones}\n"
+  result = run_command("", input: input)
+  expect result.exit_code == 0 and result.stdout == sheet.draw(analysis.parse(input), none)
+  result.stderr
+}
+
+test "a chain of tones that the word has gets no warning" with scenarios {
+  rule = each(
+    "Plateau: spread H before L before H right by 1",
+    "Third High: delete H after H after H",
+    "Three in a Row: delete H after adjacent H after adjacent H",
+    "Mixed: delete H after floating L before M after H",
+  )
+  with_tool(() => {
+    expect warnings_of(rule, "k u . l a . m a", "H:1 L H:2 M:3") == ""
+  })
+}
+
+test "a sound that no word has gets a warning" with scenarios {
+  with_tool(() => {
+    rule = "Blocking: spread H right onto syllables without b, d, g"
+    expect warnings_of(rule, "b a . ɡ a . l a", "H:1")
+      == "tiers: warning: the rule 'Blocking' names sounds that no word has: d, g\n"
+  })
+}
+
+test "a tone that no word has gets a warning, even beside one that a word has" with scenarios {
+  with_tool(() => {
+    expect warnings_of("Erasure: delete H, Lo", "k u . l a", "H:1 L:2")
+      == "tiers: warning: the rule 'Erasure' names tones that no word has: Lo\n"
+  })
+}
+
+test "warnings come in the order that their lists are written" with scenarios {
+  with_tool(() => {
+    rule = "Bridge: spread H before L before H, Hi right onto syllables with l, nn"
+    expect warnings_of(rule, "k u . l a", "H:1 L:2")
+      == "tiers: warning: the rule 'Bridge' names tones that no word has: Hi\n"
+        + "tiers: warning: the rule 'Bridge' names sounds that no word has: nn\n"
   })
 }
 
