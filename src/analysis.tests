@@ -1,3 +1,4 @@
+import ./model { Label, Model, Qualifier, RuleSample, Sound, ToneSample, WordSample }
 import ./tiers { Link }
 
 // Returns the line number and the message with which the source is refused.
@@ -93,6 +94,62 @@ test "starting links are refused just when they cross, and otherwise are kept as
 test "a tone that only a later word has gets no warning" {
   words = "word a\nsounds a\ntones H\nword b\nsounds a\ntones L\n"
   expect parse("{words}rule A: delete L after H").warnings().is_empty()
+}
+
+test "a name is looked for only among the tones, or only among the sounds, and as a whole" {
+  rule = "rule A: link H, a, h to syllables with H, a, m, mb"
+  expect parse("word w\nsounds mb a\ntones H\n{rule}").warnings() == [
+    "the rule 'A' names tones that no word has: a, h",
+    "the rule 'A' names sounds that no word has: H, m",
+  ]
+}
+
+test "an accented name gets no warning, however it's encoded" {
+  in_word = each("\u{e3}", "a\u{303}")
+  in_rule = each("\u{e3}", "a\u{303}")
+  rule = "rule A: link {in_rule} to syllables with {in_rule}"
+  expect parse("word w\nsounds {in_word}\ntones {in_word}\n{rule}").warnings().is_empty()
+}
+
+// The rules stand after the first word, and before any others.
+fn check_warnings(first: WordSample, others: [WordSample], rules: [RuleSample]) {
+  words = [Model.of(first)] + others.map(Model.of)
+  source = words[0].source(rules) + words[1..].map(word => word.source([])).join("")
+  expect parse(source).warnings() == rules.flat_map(rule => rule.warnings(words))
+}
+
+test "the warnings match the plain model's" (
+  first: WordSample,
+  others: List<WordSample>,
+  rules: List<RuleSample>,
+) {
+  check_warnings(first, others, rules)
+}
+
+fn small_word(sound: Sound, labels: [Label]) -> WordSample {
+  tones = labels.map(label => ToneSample { label, advance: 0, shape: :floating })
+  WordSample { syllables: [[sound]], tones }
+}
+
+// Generated words seldom lack a sound, so these are small.
+test "any three names, in any of a rule's lists, get the plain model's warnings" {
+  var qualifiers = List<Qualifier>()
+  for label in Label.all {
+    qualifiers.push(:label(label))
+    qualifiers.push(:neighbor(:before, [], [label, :h]))
+    qualifiers.push(:neighbor(:after, [], [label, :l]))
+  }
+
+  for sound in Sound.all { qualifiers.extend([:having(sound), :lacking(sound)]) }
+
+  others: List<WordSample> = each([], [small_word(:a, [])], [small_word(:b, [:l])])
+  first = each(qualifiers)
+  for second in qualifiers {
+    for third in qualifiers {
+      rule = RuleSample { verb: :detach, qualifiers: [first, second, third] }
+      check_warnings(small_word(:ngmb, [:h]), others, [rule])
+    }
+  }
 }
 
 test "the first line that isn't UTF-8 is the one reported" {

@@ -295,3 +295,45 @@ pub fn Model.panels(take self, rules: [RuleSample]) -> List<Text> {
   for rule in rules { panels.push(model.apply(rule)) }
   panels + [model.still()]
 }
+
+// Returns the names that fail the test, each where it's first written.
+fn absent(names: [Text], is_present: fn(Str) -> Bool) -> List<Text> {
+  var found = List<Text>()
+  for at, name in names {
+    if not is_present(name) and not names[..at].has(name) { found.push(name) }
+  }
+
+  found
+}
+
+// Returns the warnings that a rule gets in a file with these words.
+pub fn RuleSample.warnings(self, words: [Model]) -> List<Text> {
+  clauses = @clauses()
+  var lines = List<Text>()
+  for kind in [clauses.kind] + clauses.neighbors.map(((_, kind)) => kind) {
+    names = kind.labels.map(label => copy label.name)
+    missing =
+      absent(names, name => words.any(word => word.tones.any(tone => tone.label.name == name)))
+    if missing.is_empty() { continue }
+    lines.push(
+      if missing.size == Set.of(names).size {
+        "the rule 'R' needs the tone {names.join(" or ")}, which no word has"
+      } else {
+        "the rule 'R' names tones that no word has: {missing.join(", ")}"
+      }
+    )
+  }
+
+  // Its wording has no syllables.
+  if @verb is :delete { return lines }
+
+  for sounds in [clauses.having, clauses.lacking] {
+    names = sounds.map(sound => copy sound.name)
+    missing = absent(names, name => words.any(word => word.sounds().words().has(name)))
+    if not missing.is_empty() {
+      lines.push("the rule 'R' names sounds that no word has: {missing.join(", ")}")
+    }
+  }
+
+  lines
+}
