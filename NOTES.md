@@ -1,9 +1,6 @@
 # Notes
 
 ## Open questions about the spec
-- **Should every name that no word has get a warning?** Only a list of tones that are all missing
-  does. So `delete H, L.` quietly spares L, and `without g` quietly lets IPA's `ɡ` through. Warning
-  of each would be noisy when one set of rules is tried on a few words.
 - **Should `link linked H` pass over the syllables that H already has?** It doesn't, so if the first
   that it can reach is its own, it gains nothing.
 - **Does spreading pass onto a syllable that already has a tone?** The spec only stops it at a
@@ -23,14 +20,16 @@
 6. A shared tone sits centered over its syllables, and a syllable over its sounds.
 7. A rule picks a tone just when every neighbor that it describes stands where the rule says. Each
    `after` is one tone further left than the last, and each `before` one further right.
+8. Every tone or sound that a rule names, and that no word has, is named in a warning, and no other
+   is. Warnings change neither the sheet nor the exit code.
 
 ## Other rules that a user would notice
 - A rule picks all of its tones before it changes any, so `delete H after H` leaves one H of three.
 - A rule judges syllables as they were before it, except that `link` looks again for each tone.
 - A rule that changes nothing still gets its panel, which says "does not apply".
 - Spreading starts from a tone's outermost link, so it doesn't fill a gap between two of its links.
-- A rule gets a warning if no word has any of the tones in one of its lists, and the sheet is still
-  drawn.
+- A list of tones that are all missing is quoted as it's written, so `delete X, X` "needs the tone X
+  or X". A list of sounds that are all missing gets the same warning as any other list of sounds.
 - A rule is refused if it names what no word could have: a sound with a dot, or a tone with a colon.
 - A word's syllables are evenly spaced, and they and its sounds stand still from panel to panel.
   Only tones move.

@@ -70,6 +70,15 @@ Some familiar rules:
     rule Meeussen’s Rule: delete H after adjacent H
     rule Stray Erasure: delete floating tones
 
+Each list in a rule that names tones or sounds that no word in the file has gets one warning on
+standard error, in the order that the lists are written. The sheet and the exit code stay the same.
+
+    tiers: warning: the rule 'Blocking' names sounds that no word has: d, g
+    tiers: warning: the rule 'Erasure' names tones that no word has: Lo
+    tiers: warning: the rule 'Lowering' needs the tone M or X, which no word has
+
+The first two give each missing name once, and the last is for a list whose tones are all missing.
+
 ## What's proved, and what's tested
 Proved, for every word and rule that the program finishes. The proofs start from the words and rules
 as they were read, and stop at the panels and their layout.
@@ -101,8 +110,10 @@ Only tested:
   the model.
 - That panels stand in order under their word's name with the right captions, and that no panel or
   writing overlaps another or is cut off by the sheet's edge.
-- The command line, the warnings, that the analysis isn't saved over, and that a failed or
-  interrupted save leaves the old sheet or the whole new one.
+- That the warnings name just the tones and sounds that no word has. They're compared with the
+  model's.
+- The command line, that the analysis isn't saved over, and that a failed or interrupted save leaves
+  the old sheet or the whole new one.
 
 The widths of labels are estimates, since the viewer chooses the font. The proofs and the layout's
 tests use the program's own estimate. That's compared with one serif font's wide Latin, IPA, Greek

@@ -74,20 +74,39 @@ fn Analysis.read_entry(edit self, keyword: Str, rest: Str) -> Expecting {
 
 fn lacks(title: Str, keyword: Str) -> Text { "the word '{title}' needs a {keyword} line next" }
 
-// A misspelled tone reads as a label, and its rule then never applies. That's only worth a warning,
-// since one set of rules may be tried on different words.
+// A misspelled tone or sound reads as a name of its own, and then never matches. That's only worth
+// a warning, since one set of rules may be tried on different words.
 pub fn Analysis.warnings(self) -> List<Text> {
-  known = Set.of(@words.flat_map(word => word.tone_labels))
+  var tones = Set<Text>(), sounds = Set<Text>()
+  for word in @words {
+    tones.extend(word.tone_labels)
+    for syllable in word.syllables { sounds.extend(syllable.sounds) }
+  }
+
   var warnings = List<Text>()
   for rule in @rules {
-    for kind in [rule.tones.kind] + rule.tones.neighbors.map(neighbor => neighbor.kind) {
-      if not kind.labels.is_empty() and not kind.labels.any(label => known.has(label)) {
-        warnings.push(
-          "the rule '{rule.name}' needs the tone {kind.labels.join(" or ")}, which no word has"
-        )
-      }
-    }
+    kinds = [rule.tones.kind] + rule.tones.neighbors.map(neighbor => neighbor.kind)
+    faults = kinds.filter_map(kind => unknown_tones(kind.labels, tones))
+      + rule.syllables.tests.filter_map(test => match test {
+        :has_any(names) | :has_none(names) => unknown_names("sounds", names, sounds)
+        :state(_) | :at(_) => none
+      })
+
+    for fault in faults { warnings.push("the rule '{rule.name}' {fault}") }
   }
 
   warnings
+}
+
+fn unknown_tones(labels: [Text], known: Set<Text>) -> Text? {
+  if labels.is_empty() or labels.any(label => known.has(label)) {
+    return unknown_names("tones", labels, known)
+  }
+
+  "needs the tone {labels.join(" or ")}, which no word has"
+}
+
+fn unknown_names(what: Str, names: [Text], known: Set<Text>) -> Text? {
+  unknown = Set.of(names.filter(name => not known.has(name))).keys()
+  if unknown.is_empty() { none } else { "names {what} that no word has: {unknown.join(", ")}" }
 }

@@ -24,6 +24,12 @@ expect_text sheet.svg '<circle class="floating"'
 expect_exit 0 "$PROGRAM" --columns 2 < in
 expect_text out '</svg>'
 
+# A warning that can't be written doesn't stop the sheet.
+{ cat in; echo 'rule Erasure: delete H, Lo'; } > mistyped
+expect_exit 0 "$PROGRAM" mistyped
+expect_text err 'names tones that no word has: Lo'
+"$PROGRAM" mistyped 2>&- | cmp - out
+
 printf 'word ba\nsounds b a\ntones H:2\n' > bad
 expect_exit 1 "$PROGRAM" bad
 expect_text err 'line 3'
