@@ -1,14 +1,7 @@
 # Notes
 
 ## Open questions about the spec
-- **Should `link linked H` pass over the syllables that H already has?** It doesn't, so if the first
-  that it can reach is its own, it gains nothing.
-- **Does spreading pass onto a syllable that already has a tone?** The spec only stops it at a
-  crossing, so it does, and makes a contour. A rule can ask for toneless syllables alone.
-- **Does a floating tone block spreading?** It has no link to cross, so it doesn't.
-- **Can a sound belong to two syllables?** The spec's rules only move tones, so each sound has one
-  syllable, for good. A geminate is written twice.
-- **Is the "SVG sequence" one file or many?** It's one sheet, with the panels of each word in order.
+None.
 
 ## Rules that must always hold
 1. Links between two tiers never cross, and starting links that cross are refused.
@@ -26,6 +19,13 @@
 ## Other rules that a user would notice
 - A rule picks all of its tones before it changes any, so `delete H after H` leaves one H of three.
 - A rule judges syllables as they were before it, except that `link` looks again for each tone.
+- `link linked H` doesn't pass over H's own syllables, so if the first that it can reach is its own,
+  it gains nothing.
+- Spreading passes onto a syllable that already has a tone, and makes a contour, unless the rule
+  asks for toneless syllables.
+- A floating tone has no link to cross, so it doesn't block spreading.
+- Each sound has one syllable, for good. A geminate is written twice.
+- The SVG sequence is one sheet, with the panels of each word in order.
 - A rule that changes nothing still gets its panel, which says "does not apply".
 - Spreading starts from a tone's outermost link, so it doesn't fill a gap between two of its links.
 - A list of tones that are all missing is quoted as it's written, so `delete X, X` "needs the tone X

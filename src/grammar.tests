@@ -17,6 +17,7 @@ test "link" {
   expect applied("link H to final syllable", "H L:2") == "(H) L:2"
   expect applied("link H to final syllable", "H:1") == "H:1"
   expect applied("link linked H to final syllable", "H:1") == "H:1,+4"
+  expect applied("link linked H to any syllable", "H:1") == "H:1"
   expect applied("link initial linked H to final syllable", "H:1") == "H:1,+4"
   expect applied("link initial shared H to final syllable", "H:1-2") == "H:1,2,+4"
 }
