@@ -78,6 +78,7 @@ standard error, in the order that the lists are written. The sheet and the exit 
     tiers: warning: the rule 'Lowering' needs the tone M or X, which no word has
 
 The first two give each missing name once, and the last is for a list whose tones are all missing.
+A warning can be harmless: examples/downstep.tiers gets one, since none of its words has b or d.
 
 ## What's proved, and what's tested
 Proved, for every word and rule that the program finishes. The proofs start from the words and rules
