@@ -1,3 +1,6 @@
+import codec
+import sha256
+
 const mende: Str = embed "../examples/mende.tiers"
 const downstep: Str = embed "../examples/downstep.tiers"
 
@@ -33,4 +36,25 @@ test "nothing that the researcher writes can become markup, or break the file as
 
   // It's the title, the word, the rule's name and wording, three sounds and two tones.
   expect svg.count("&lt;b&gt;&amp;\u{fffd}") == 9
+}
+
+// Its tones and sounds are spelled like the words that were added for domains.
+const lookalikes = """
+  rule A: link of, within to syllables with of without within
+  rule B: spread of after within right onto syllables with of
+  rule C: delete floating within
+  word domains
+  sounds of . within . of a . of
+  tones within of (1) within:4 domains
+  """
+
+fn fingerprint(source: Str) -> Text {
+  copy codec.hex(sha256.sha256(draw(analysis.parse(source), none))).first_bytes(16)
+}
+
+// These were taken from the program as it was before it had domains.
+test "an analysis with no domains draws the sheet that it always did" {
+  expect fingerprint(mende) == "7ba04be04e73d7b0"
+  expect fingerprint(downstep) == "40a7cda3ac18234e"
+  expect fingerprint(lookalikes) == "05b251836fbdbb61"
 }
