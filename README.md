@@ -8,10 +8,14 @@ and deleted tones are struck through.
     stet build
     tmp/main examples/mende.tiers -o mende.svg
     tmp/main --columns 2 < examples/downstep.tiers > downstep.svg
+    tmp/main examples/mende.tiers --text
 
-`--columns` sets how many panels go in a row. The exit code is 1 for a mistake in the analysis,
-which is reported with its line, 2 for a bad command line or a file that can't be read, and 3 if the
-sheet couldn't be written. A pipe that closes early, as with `| head`, ends it quietly with 141.
+`--columns` sets how many panels go in a row. `--text` gives, in place of the SVG, a line for each
+word: its name, a tab and its surface tones, as in `H:1-2,4 L H:5`, where the L is floating.
+
+The exit code is 1 for a mistake in the analysis, which is reported with its line, 2 for a bad
+command line or a file that can't be read, and 3 if the output couldn't be written. A pipe that
+closes early, as with `| head`, ends it quietly with 141.
 
 ## Writing an analysis
 

@@ -1,8 +1,9 @@
-// tiers [FILE] [-o SVG] [--columns N]
+// tiers [FILE] [-o SVG] [--columns N] [--text]
 import cli
 import io
 import system
 import ./analysis { BadLine }
+import ./listing
 import ./sheet { Columns }
 
 // Draws each step of a tone analysis as an SVG sheet. Reads standard input if there's no FILE.
@@ -10,6 +11,7 @@ data Options {
   file: cli.FileOrDash?,
   out: cli.File?,     // save the sheet here, and don't print it
   columns: Columns?,  // put N panels in a row
+  text: Bool,         // give each word's surface tones as text, in place of the SVG
 }
 
 Options is cli.Cli {
@@ -30,9 +32,9 @@ fn is_analysis(file: Path, input: Path?, source: Str) -> Bool {
   stat.kind == :file and stat.size == source.size and io.read(file) == source.bytes
 }
 
-fn write_sheet(svg: Str, output: Path?, input: Path?, source: Str) {
+fn write_output(contents: Str, output: Path?, input: Path?, source: Str) {
   if output is some(file) and is_analysis(file, input, source) { fail Failure.would_overwrite }
-  io.save_or_print(output, add => add(svg))
+  io.save_or_print(output, add => add(contents))
 }
 
 fn run(options: Options) {
@@ -43,8 +45,8 @@ fn run(options: Options) {
 
   for warning in parsed.warnings() { io.print_error("tiers: warning: {warning}") }
 
-  svg = sheet.draw(parsed, options.columns)
-  write_sheet(svg, options.out?.path(), input, source) catch io.Error(e) {
+  contents = if options.text { listing.write(parsed) } else { sheet.draw(parsed, options.columns) }
+  write_output(contents, options.out?.path(), input, source) catch io.Error(e) {
     fail Failure.write_failed("{e}")
   }
 }

@@ -162,3 +162,16 @@ test "--columns sets how many panels go in a row" with scenarios {
     expect run_command("in --columns 1").stdout.count(">sounds</text>") == 2
   })
 }
+
+test "--text is printed, saved, warned about and refused as a sheet is" with scenarios {
+  with_tool(() => {
+    expect run_command("in --text") == CommandResult { stdout: "ba\tH:1 L\n" }
+    expect run_command("--text -o out.txt", input: "{source}rule A: delete L, M")
+      == CommandResult { stderr: "tiers: warning: the rule 'A' names tones that no word has: M\n" }
+
+    expect run_command("--text -o out.txt", input: "word").exit_code == 1
+    expect read_file("out.txt") == "ba\tH:1\n"
+    expect run_command("in --text -o in").exit_code == 2 and read_file("in") == source
+    expect run_command("in --text -o nowhere/out.txt").exit_code == 3
+  })
+}

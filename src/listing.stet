@@ -1,0 +1,39 @@
+// Lists each word's surface tones as text, for analyses whose sheets would be too wide to read.
+import ./analysis { Analysis }
+import ./derivation
+import ./panel { Panel }
+
+// Each word gets a line with its name, a tab and its tones.
+pub fn write(analysis: Analysis) -> Text {
+  var text = ""
+  for word in analysis.words {
+    steps = derivation.derive(word, analysis.rules)
+    name = word.title.replace("\t", " ").replace("\r", " ")
+    text.add("{name}\t{tones_of(steps[steps.size - 1].panel, word.tone_labels)}\n")
+  }
+
+  text
+}
+
+// Writes the tones as in "H:1-2,4 L H:5".
+fn tones_of(surface: Panel, labels: [Text]) -> Text {
+  var linked = List.filled(labels.size, List<Size>())
+  for link, _ in surface.lines { linked[link.tone].push(link.syllable) }
+
+  entries = surface.tones.map(tone => entry(labels[tone.number], linked[tone.number].sorted()))
+  entries.join(" ")
+}
+
+fn entry(label: Str, syllables: [Size]) -> Text {
+  var text = copy label
+  for at, syllable in syllables {
+    is_joined = at > 0 and syllables[at - 1] == syllable - 1
+    if not is_joined {
+      text.add("{if at == 0 { ":" } else { "," }}{syllable + 1}")
+    } else if syllables.get(at + 1) != syllable + 1 {
+      text.add("-{syllable + 1}")
+    }
+  }
+
+  text
+}
