@@ -34,6 +34,22 @@ and dots separate syllables. A tone's label is any text without a space, a comma
 it come the syllables that it starts out linked to, as in `H:2`, `H:1-3` or `H:1,3`. With none, it
 floats.
 
+### Domains
+A word may have a fourth line, which marks its words, stems or any other domains:
+
+    word nyàhâ félàmà
+      sounds  ny a . h a . f e . l a . m a
+      tones   L:(1) H:(1) L:(1) H:(3) L:(3)
+      domains noun:1-2 noun:3-5
+
+Domains come in any order. Each has a name, spelled like a tone's label, and one syllable or a run.
+Only domains of different names may overlap.
+
+Each tone has a home syllable for good: that of its leftmost starting link or, if it starts out
+floating, the one in parentheses. It belongs to the domains that hold its home, wherever its links
+go later. In a word with domains, every floating tone has to give its home. Homes never run backward
+along the tier.
+
 ## Rules
 Every rule applies once to every word, in the order that they're written. Brackets mark what's
 optional, and a rule that names no syllables accepts any.

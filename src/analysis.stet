@@ -9,8 +9,12 @@ pub data Analysis { title: Text? = none, words: List<Word> = [], rules: List<Rul
 // Lines are counted from 1.
 pub data BadLine { number: Int, message: Text }
 
-// A word takes three lines, which have to come in this order.
-type Expecting = any_entry | sounds(title: Text) | tones(title: Text, syllables: List<Syllable>)
+// A word takes three lines and an optional fourth, which have to come in this order.
+type Expecting =
+  | any_entry
+  | sounds(title: Text)
+  | tones(title: Text, syllables: List<Syllable>)
+  | domains_or_entry(tones_line: Int)
 
 pub fn decode(bytes: [u8]) -> Text {
   if bytes.utf8() is some(text) { return copy text }
@@ -27,7 +31,7 @@ pub fn parse(source: Str) -> Analysis {
     line = unicode.trim(raw)
     if line.is_empty() or line.starts_with("#") { continue }
     number = index + 1
-    expecting = analysis.read_line(line, expecting) catch mistake {
+    expecting = analysis.read_line(line, number, expecting) catch Mistake(mistake) {
       fail BadLine { number, message: mistake.message }
     }
   }
@@ -35,14 +39,14 @@ pub fn parse(source: Str) -> Analysis {
   match expecting {
     :sounds(title) => fail BadLine { number, message: lacks(title, "sounds") }
     :tones(title, _) => fail BadLine { number, message: lacks(title, "tones") }
-    :any_entry => {}
+    :any_entry | :domains_or_entry(_) => {}
   }
 
   if analysis.words.is_empty() { fail BadLine { number, message: "there is no word to draw" } }
   analysis
 }
 
-fn Analysis.read_line(edit self, line: Str, take expecting: Expecting) -> Expecting {
+fn Analysis.read_line(edit self, line: Str, number: Int, take expecting: Expecting) -> Expecting {
   (keyword, after) = unicode.split_prefix_where(line, c => not c.is_space())
   rest = unicode.trim(after)
   match take expecting {
@@ -53,10 +57,27 @@ fn Analysis.read_line(edit self, line: Str, take expecting: Expecting) -> Expect
     :tones(title, syllables) => {
       if keyword != "tones" { fail Mistake { message: lacks(title, "tones") } }
       @words.push(word.parse_word(title, syllables, rest))
+      :domains_or_entry(number)
+    }
+    :domains_or_entry(tones_line) if keyword == "domains" => {
+      read_domains(edit @words[@words.size - 1], rest, tones_line)
       :any_entry
     }
-    :any_entry => @read_entry(keyword, rest)
+    :any_entry | :domains_or_entry(_) => @read_entry(keyword, rest)
   }
+}
+
+// Only now is a missing home a mistake, but it's on the tones line that it has to be mended.
+fn read_domains(edit word: Word, text: Str, tones_line: Int) {
+  if word.domains.first_homeless_tone() is some(tone) {
+    label = word.tone_labels[tone]
+    fail BadLine {
+      number: tones_line,
+      message: "tone {tone + 1} ({label}) floats in a word with domains, so it needs a home, as in {label}:(1)",
+    }
+  }
+
+  word.read_domains(text)
 }
 
 fn Analysis.read_entry(edit self, keyword: Str, rest: Str) -> Expecting {
@@ -66,6 +87,7 @@ fn Analysis.read_entry(edit self, keyword: Str, rest: Str) -> Expecting {
     "rule" => @rules.push(grammar.parse_rule(rest))
     "title" if @title is not none => fail Mistake { message: "there is a title already" }
     "title" => @title = rest
+    "domains" => fail Mistake { message: "a word has one domains line, just after its tones" }
     else => fail Mistake { message: "expected title, word or rule, but found '{keyword}'" }
   }
 

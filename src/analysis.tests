@@ -66,6 +66,78 @@ test "each mistake is reported with its line" {
   expect refusal("wrd w") == "1: expected title, word or rule, but found 'wrd'"
 }
 
+fn with_domains(tones: Str, domains: Str) -> Text {
+  "word w\nsounds a . b . c . d\ntones {tones}\n# A comment\ndomains {domains}\n"
+}
+
+test "reads a word's domains, and each tone's home" {
+  read = parse(with_domains("L:(1) H:3,1 L:(2) M:3-4", "stem:4 verb:1-4 stem:2-3")).words[0]
+  expect read.domains.homes == [0, 0, 1, 2] and read.start.links.size == 4
+  expect read.domains.all.map(domain => (domain.name[..], domain.span.first, domain.span.last))
+    == [("stem", 3, 3), ("verb", 0, 3), ("stem", 1, 2)]
+}
+
+test "a floating tone needs a home only in a word with domains" {
+  expect tones_refusal("H:1 L L:(2) L") == "accepted"
+  expect refusal(with_domains("H:1 L H:4", "word:1-2 word:3-4"))
+    == "3: tone 2 (L) floats in a word with domains, so it needs a home, as in L:(1)"
+}
+
+test "a home is one syllable of the word" {
+  home = each("0", "4", "", "1-2", "1,2", "(1)")
+  expect tones_refusal("H:({home})") == "3: expected a syllable from 1 to 3, but found '{home}'"
+  expect tones_refusal(each("H:(1", "H:1)", "H:(1),2", "H:1,(2)", "H:(1),(2)"))
+    .starts_with("3: expected a syllable from 1 to 3")
+}
+
+test "homes are refused just when they run backward" {
+  entries: List<(Text, Int?)> = [
+    ("T", none),
+    ("T:(1)", 1),
+    ("T:(2)", 2),
+    ("T:(3)", 3),
+    ("T:3,2", 2),
+    ("T:1", 1),
+  ]
+  choice = [each(entries), each(entries), each(entries)]
+  answer = tones_refusal(choice.map(((entry, _)) => entry).join(" "))
+  if answer.ends_with("would cross another") { return }
+  expect (answer == "accepted") == choice.filter_map(((_, home)) => home).is_sorted()
+  expect answer == "accepted" or answer.ends_with("(T) is before an earlier tone's")
+}
+
+test "domains are refused just when two of one name share a syllable" {
+  spans = [(1, 1), (1, 2), (1, 4), (2, 3), (3, 4), (4, 4)]
+  (a, b, name) = (each(spans), each(spans), each("word", "Word"))
+  entry = "{name}:{b.0}-{b.1}"
+  is_clash = name == "word" and [1, 2, 3, 4].any(at => a.0 <= at <= a.1 and b.0 <= at <= b.1)
+  expect refusal(with_domains("H:1", "word:{a.0}-{a.1} stem:2 {entry}"))
+    == if is_clash { "5: the domain {entry} overlaps another of that name" } else { "accepted" }
+}
+
+test "each mistake in a domains line is reported with its line" {
+  expected = "5: expected a domain such as stem:2 or stem:2-4, but"
+  expect refusal(with_domains("", "")) == "{expected} the line ends"
+  for entry in ["stem", ":1", "a,b:1"] {
+    expect refusal(with_domains("", entry)) == "{expected} found '{entry}'"
+  }
+
+  for place in ["", "0", "5", "1,3", "(1)", "1:2"] {
+    expect refusal(with_domains("", "stem:{place}"))
+      == "5: expected a syllable from 1 to 4, but found '{place}'"
+  }
+
+  expect refusal(with_domains("", "stem:3-2")) == "5: the syllables 3-2 run backward"
+}
+
+test "a domains line comes once, just after the tones" {
+  misplaced = "a word has one domains line, just after its tones"
+  expect refusal("domains a:1") == "1: {misplaced}"
+  expect refusal(with_domains("", "a:1\ndomains b:1")) == "6: {misplaced}"
+  expect tones_refusal("H:1\nrule A: delete H\ndomains a:1") == "5: {misplaced}"
+  expect refusal("word w\nsounds a\ndomains a:1") == "3: the word 'w' needs a tones line next"
+}
+
 test "rules keep their order, wherever they stand among the words" {
   analysis = parse("rule A: delete H\nword w\nsounds a\ntones H\nrule B: delete L")
   expect analysis.rules.map(rule => rule.name) == ["A", "B"]

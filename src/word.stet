@@ -1,14 +1,22 @@
-// A word as the researcher gives it: its sounds, its tones and their starting links.
+// A word as the researcher gives it: its sounds, its tones, their starting links and its domains.
 import unicode
+import ./domains { Domain, Domains, Span }
 import ./tiers { Link, Tiers }
+
+const expected_domain = "expected a domain such as stem:2 or stem:2-4"
 
 // What's wrong with one line of the input.
 pub data Mistake { message: Text }
 
 pub data Syllable { sounds: List<Text> }
 
-pub data Word { title: Text, syllables: List<Syllable>, tone_labels: List<Text>, start: Tiers }
-  where start.syllable_count == syllables.size
+pub data Word {
+  title: Text,
+  syllables: List<Syllable>,
+  tone_labels: List<Text>,
+  start: Tiers,
+  domains: Domains,
+} where start.syllable_count == syllables.size
 
 // Reads sounds such as "ny a . h a", where a dot ends a syllable.
 pub fn parse_syllables(text: Str) -> List<Syllable> {
@@ -25,35 +33,80 @@ pub fn parse_syllables(text: Str) -> List<Syllable> {
   syllables
 }
 
-// Reads tones such as "H:1-2 L H:3", where the numbers are the syllables that each is linked to.
+// Reads tones such as "H:1-2 L:(3) H:3". The numbers are the syllables that each is linked to, and
+// one in parentheses is a floating tone's home.
 pub fn parse_word(title: Str, take syllables: List<Syllable>, tones: Str) -> Word {
   entries = unicode.words(tones)
   var tone_labels = List<Text>(), start = Tiers.unlinked(entries.size, syllables.size)
+  var domains = Domains.new()
   for tone, entry in entries {
     (label, places) = entry.cut(':')
-    if label.is_empty() or label.has(',') {
+    if not is_name(label) {
       fail Mistake { message: "expected a tone such as H or H:1,2, but found '{entry}'" }
     }
 
     tone_labels.push(label)
-    list = places else continue
-    for place in list.split(',') {
-      (first, last) = parse_range(place, syllables.size)
-      for syllable in first..=last {
-        if not start.attach(Link { tone, syllable }) {
-          fail Mistake {
-            message: "the link from tone {tone + 1} ({label}) to syllable {syllable + 1} would cross another",
-          }
+    home = if places is some(list) { place_tone(edit start, tone, label, list) } else { none }
+    if not domains.add_home(home) {
+      fail Mistake { message: "the home of tone {tone + 1} ({label}) is before an earlier tone's" }
+    }
+  }
+
+  Word { title, syllables, tone_labels, start, domains }
+}
+
+// Makes a tone's starting links, if it has any, and returns its home.
+fn place_tone(edit start: Tiers, tone: Size, label: Str, places: Str) -> Size {
+  if places.strip_prefix("(")?.strip_suffix(")") is some(home) {
+    return parse_position(home, start.syllable_count)
+  }
+
+  var leftmost = start.syllable_count
+  for place in places.split(',') {
+    span = parse_span(place, start.syllable_count)
+    leftmost = min(leftmost, span.first)
+    for syllable in span.first..=span.last {
+      if not start.attach(Link { tone, syllable }) {
+        fail Mistake {
+          message: "the link from tone {tone + 1} ({label}) to syllable {syllable + 1} would cross another",
         }
       }
     }
   }
 
-  Word { title, syllables, tone_labels, start }
+  leftmost
 }
 
-// Reads "2" or "2-4", and returns the first and last syllables, counted from 0.
-fn parse_range(text: Str, syllable_count: Size) -> (Size, Size) {
+// Reads domains such as "verb:1-4 stem:3-4". Every tone has to have a home.
+pub fn Word.read_domains(edit self, text: Str) {
+  require @domains.first_homeless_tone() is none
+
+  entries = unicode.words(text)
+  if entries.is_empty() {
+    fail Mistake { message: "{expected_domain}, but the line ends" }
+  }
+
+  for entry in entries {
+    domain = parse_domain(entry, @syllables.size)
+    if not @domains.add(domain) {
+      fail Mistake { message: "the domain {entry} overlaps another of that name" }
+    }
+  }
+}
+
+fn parse_domain(entry: Str, syllable_count: Size) -> Domain {
+  if entry.cut(':') is (name, some(places)) and is_name(name) {
+    return Domain { name, span: parse_span(places, syllable_count) }
+  }
+
+  fail Mistake { message: "{expected_domain}, but found '{entry}'" }
+}
+
+// Whether a word of the input could be a tone's label or a domain's name.
+pub fn is_name(text: Str) -> Bool { not (text.is_empty() or text.has(',') or text.has(':')) }
+
+// Reads "2" or "2-4".
+fn parse_span(text: Str, syllable_count: Size) -> Span {
   (from, to) = text.cut('-')
   first = parse_position(from, syllable_count)
   last = parse_position(to else from, syllable_count)
@@ -61,7 +114,7 @@ fn parse_range(text: Str, syllable_count: Size) -> (Size, Size) {
     fail Mistake { message: "the syllables {text} run backward" }
   }
 
-  (first, last)
+  Span { first, last }
 }
 
 fn parse_position(text: Str, syllable_count: Size) -> Size {
