@@ -79,6 +79,15 @@ optional, and a rule that names no syllables accepts any.
 - After it can come a position, as in `syllable 2`, then `with b,d,g` for syllables that have one of
   those sounds, and then `without b,d,g`.
 
+**`within NAME`** may end any rule, which then applies in every domain of that name, in one panel, as
+though each were the whole word.
+- It picks only the domain's tones, and accepts only its syllables. Edges, positions, `first` and
+  `last` count inside the domain, and a chain of neighbors runs out at its edge.
+- A link passes an edge if its tone's home and its syllable are on opposite sides. It still can't be
+  crossed, and still counts for `toneless`, `shared`, `adjacent` and the like. Spreading still starts
+  from the outermost link. `detach` spares links to syllables outside, but `delete` takes them with
+  their tone.
+
 Some familiar rules:
 
     rule Association: link tones to toneless syllables from left

@@ -1,5 +1,6 @@
 // A word's domains, such as its stems, and the home syllables that say which tones belong to them.
 // No rule changes either.
+import ./tiers { Side }
 
 // A run of syllables, counted from 0.
 pub data Span { first: Size, last: Size }
@@ -63,4 +64,69 @@ pub fn Domains.add(edit self, take domain: Domain) -> Bool {
 
   @all.push(domain)
   true
+}
+
+// From here on, a name of none stands for the whole word, as in a rule with no `within`.
+
+pub spec fn Span.covers(self, syllable: Int) -> Bool { @first <= syllable <= @last }
+
+pub spec fn Domains.belongs(self, tone: Size, domain: Domain) -> Bool {
+  @homes.get(tone) is some(some(home)) and domain.span.covers(home)
+}
+
+// Whether one domain of this name has both tones.
+pub spec fn Domains.joins(self, name: Text?, a: Size, b: Size) -> Bool {
+  name is none or any domain in @all {
+    domain.name == name and @belongs(a, domain) and @belongs(b, domain)
+  }
+}
+
+// Whether one domain of this name has both the tone and the syllable.
+pub spec fn Domains.encloses(self, name: Text?, tone: Size, syllable: Int) -> Bool {
+  name is none or any domain in @all {
+    domain.name == name and @belongs(tone, domain) and domain.span.covers(syllable)
+  }
+}
+
+fn Span.has(self, syllable: Int) -> Bool { @first <= syllable <= @last }
+
+// Returns the syllables of the tone's own domain of this name, if it's in one.
+fn Domains.span_of(self, name: Str, tone: Size) -> Span? {
+  home = try @homes[tone]
+  @all.first_where(domain => domain.span.has(home) and domain.name == name)?.span
+}
+
+pub fn Domains.has_tone(self, name: Text?, tone: Size) -> Bool {
+  claim result == @joins(name, tone, tone)
+
+  @are_together(name, tone, tone)
+}
+
+pub fn Domains.are_together(self, name: Text?, a: Size, b: Size) -> Bool {
+  claim result == @joins(name, a, b)
+
+  wanted = name else return true
+  @span_of(wanted, a) is some(span) and @homes[b] is some(home) and span.has(home)
+}
+
+// Whether the tone at this place in a row is the last one of its domain on this side. Homes never
+// run backward, so only the next tone has to be looked at.
+pub fn Domains.is_at_edge(self, name: Text?, tones: [Size], at: Size, side: Side) -> Bool {
+  next = tones.get(if side == :left { at - 1 } else { at + 1 }) else return true
+  not @are_together(name, tones[at], next)
+}
+
+pub fn Domains.spans(self, name: Text?, syllable_count: Size) -> List<Span> {
+  wanted = name else return [Span { first: 0, last: syllable_count - 1 }]
+  @all.filter_map(domain => if domain.name == wanted { domain.span } else { none })
+}
+
+// Narrows the allowed syllables to those of the tone's own domain of this name.
+pub fn Domains.confine(self, name: Text?, tone: Size, allowed: [Bool]) -> List<Bool> {
+  claim result.size == allowed.size
+  claim every at, is_allowed in result { is_allowed == (allowed[at] and @encloses(name, tone, at)) }
+
+  wanted = name else return copy allowed
+  span = @span_of(wanted, tone) else return List.filled(allowed.size, false)
+  List.filled_by(allowed.size, at => allowed[at] and span.has(at))
 }

@@ -6,7 +6,7 @@ import ./patterns {
 }
 import ./rule { Action, Rule }
 import ./tiers { Side }
-import ./word { Mistake }
+import ./word { Mistake, is_name }
 
 const unnamed = "a rule begins with its name and a colon, as in 'Spreading: spread H right'"
 
@@ -21,8 +21,9 @@ pub fn parse_rule(text: Str) -> Rule {
   joined = wording.split(',').map(unicode.trim).join(",")
   var reader = Reader { words: unicode.words(joined) }
   (action, tones, syllables) = reader.command()
+  within = reader.domain_after("within")
   if reader.peek() is not none { fail reader.expected("the end of the rule") }
-  Rule { name, wording, action, tones, syllables }
+  Rule { name, wording, action, tones, syllables, within }
 }
 
 type Reader { words: List<Str>, at: Size = 0 }
@@ -144,6 +145,17 @@ fn Reader.count(edit self) -> Size {
   }
 
   fail @expected("a number from 1 up")
+}
+
+// Reads a domain's name, if this keyword comes next.
+fn Reader.domain_after(edit self, keyword: Str) -> Text? {
+  if not @skip(keyword) { return none }
+  if @peek() is some(word) and is_name(word) {
+    @at += 1
+    return copy word
+  }
+
+  fail @expected("a domain such as stem")
 }
 
 fn Reader.sounds(edit self) -> List<Text> { @list("sounds such as b,d,g", ".") }

@@ -22,6 +22,16 @@ pub table Shape | offsets: List<Int> {
 pub data ToneSample { label: Label, advance: Small, shape: Shape }
 pub data WordSample { syllables: Syllables, tones: List<ToneSample> }
 
+// One name is wider than a syllable.
+pub type Name = stem | phonological_word
+
+// A domain starts `gap` syllables after the last one of its name, and has `extra` after its first.
+pub type Extra = Int where 0 <= it <= 4
+pub data DomainSample { name: Name, gap: Small, extra: Extra }
+
+// A floating tone's home is up to `lag` syllables left of where its links would start.
+pub data PhraseSample { word: WordSample, domains: List<DomainSample>, lag: Small }
+
 pub type Condition = floating | linked | shared | initial | final
 pub type Context = after | before | after_adjacent | before_adjacent
 
@@ -38,6 +48,8 @@ pub type Verb =
   | detach_end(Direction, is_all_but: Bool)
   | delete
 
+pub type Scope = within(Name)
+
 // Each of these narrows down a rule's tones or syllables.
 pub type Qualifier =
   | label(Label)
@@ -48,10 +60,16 @@ pub type Qualifier =
   | position(Small)
   | having(Sound)
   | lacking(Sound)
+  | scope(Scope)
 
 // A rule with many more would hardly ever apply.
 pub type Qualifiers = List<Qualifier> where it.size <= 4
 pub data RuleSample { verb: Verb, qualifiers: Qualifiers }
+
+// Generated rules seldom have a scope, so this puts one in place of a qualifier.
+pub fn RuleSample.scoped(self, scope: Scope) -> RuleSample {
+  RuleSample { verb: @verb, qualifiers: @qualifiers.last_items(3) + [:scope(scope)] }
+}
 
 // A rule's qualifiers, sorted into the places that the grammar has for them.
 data Clauses {
@@ -62,6 +80,7 @@ data Clauses {
   position: Small? = none,
   having: List<Sound> = [],
   lacking: List<Sound> = [],
+  within: Name? = none,
 }
 
 fn RuleSample.clauses(self) -> Clauses {
@@ -77,25 +96,45 @@ fn RuleSample.clauses(self) -> Clauses {
       :position(position) => clauses.position = position
       :having(sound) => clauses.having.push(sound)
       :lacking(sound) => clauses.lacking.push(sound)
+      :scope(:within(name)) => clauses.within = name
     }
   }
 
   clauses
 }
 
-data Tone { label: Label, links: List<Int> }
-pub type Model { syllables: Syllables, tones: List<Tone> }
+pub data Tone { label: Label, links: List<Int>, home: Int }
+pub data Run { first: Int, last: Int }
+pub data Model { syllables: Syllables, tones: List<Tone>, domains: List<(Name, Run)> = [] }
+
+pub fn Run.has(self, syllable: Int) -> Bool { @first <= syllable <= @last }
 
 pub fn Model.of(sample: WordSample) -> Model {
+  Model.of_phrase(PhraseSample { word: sample, domains: [], lag: 0 })
+}
+
+pub fn Model.of_phrase(phrase: PhraseSample) -> Model {
+  sample = phrase.word
+  end = sample.syllables.size - 1
   var tones = List<Tone>(), at = 0
   for tone in sample.tones.first_items(6) {
     at += tone.advance
     links = tone.shape.offsets.map(offset => at + offset).filter(to => to < sample.syllables.size)
     at = links.last() else at
-    tones.push(Tone { label: tone.label, links })
+    home = links.first() else (at - phrase.lag).clamp(tones.last()?.home else 0, end)
+    tones.push(Tone { label: tone.label, links, home })
   }
 
-  Model { syllables: sample.syllables, tones }
+  // They're listed from the right, since nothing says that they have to be in order.
+  var domains = List<(Name, Run)>(), free = [0, 0]
+  for domain in phrase.domains {
+    first = free[Int(domain.name)] + domain.gap
+    if first > end { continue }
+    domains.insert(0, (domain.name, Run { first, last: min(first + domain.extra, end) }))
+    free[Int(domain.name)] = first + domain.extra + 1
+  }
+
+  Model { syllables: sample.syllables, tones, domains }
 }
 
 pub fn Model.sounds(self) -> Text {
@@ -103,9 +142,21 @@ pub fn Model.sounds(self) -> Text {
 }
 
 pub fn Model.source(self, rules: [RuleSample]) -> Text {
-  tones = @tones.map(tone => with_places(tone.label.name, tone.links.map(at => "{at + 1}")))
+  tones = @tones.map(tone => {
+    is_home_needed = tone.links.is_empty() and not @domains.is_empty()
+    places: List<Text> = if is_home_needed {
+      ["({tone.home + 1})"]
+    } else {
+      tone.links.map(at => "{at + 1}")
+    }
+
+    with_places(tone.label.name, places)
+  })
+
+  domains = @domains.map(((name, run)) => "{name.name}:{run.first + 1}-{run.last + 1}")
+  domains_line = if domains.is_empty() { "" } else { "domains {domains.join(" ")}\n" }
   rule_lines = rules.map(rule => "rule R: {rule.wording()}\n").join("")
-  "word w\nsounds {@sounds()}\ntones {tones.join(" ")}\n{rule_lines}"
+  "word w\nsounds {@sounds()}\ntones {tones.join(" ")}\n{domains_line}{rule_lines}"
 }
 
 fn with_places(name: Str, places: [Text]) -> Text {
@@ -143,7 +194,7 @@ fn first_or_last(end: Direction) -> Text {
 pub fn RuleSample.wording(self) -> Text {
   tones = @clauses().tone_wording()
   syllables = @clauses().syllable_wording()
-  match @verb {
+  command = match @verb {
     :link(from) => "link {tones} to {syllables} from {from.name}"
     :spread(way, 0) => "spread {tones} {way.name} onto {syllables}"
     :spread(way, limit) => "spread {tones} {way.name} by {limit} onto {syllables}"
@@ -151,21 +202,32 @@ pub fn RuleSample.wording(self) -> Text {
     :detach_end(end, is_all_but) => "detach {tones} from {if is_all_but { "all but" } else { "" }} its {first_or_last(end)} {syllables}"
     :delete => "delete {tones}"
   }
+
+  if @clauses().within is some(name) { "{command} within {name.name}" } else { command }
 }
 
-fn Model.is_of_kind(self, kind: Kind, at: Int) -> Bool {
+// Returns the domains of this name, or else the whole word.
+fn Model.runs(self, name: Name?) -> List<Run> {
+  if name is none { return [Run { first: 0, last: @syllables.size - 1 }] }
+  @domains.filter(((other, _)) => other == name).map(((_, run)) => run)
+}
+
+// `area` is what the rule takes for the whole word.
+fn Model.is_of_kind(self, kind: Kind, at: Int, area: Run) -> Bool {
   tone = @tones.get(at) else return false
+  if not area.has(tone.home) { return false }
+  members = counted_from(:left, @tones.size).filter(other => area.has(@tones[other].home))
   if kind.labels.size > 0 and kind.labels.all(label => label != tone.label) { return false }
   kind.conditions.all(condition => match condition {
     :floating => tone.links.size == 0
     :linked => tone.links.size > 0
     :shared => tone.links.size > 1
-    :initial => at == 0
-    :final => at + 1 == @tones.size
+    :initial => at == members.first()
+    :final => at == members.last()
   })
 }
 
-fn Model.fits(self, verb: Verb, clauses: Clauses, at: Int) -> Bool {
+fn Model.fits(self, verb: Verb, clauses: Clauses, at: Int, area: Run) -> Bool {
   links = @tones[at].links
   may_be_linked = clauses.kind.conditions.has(:linked) or clauses.kind.conditions.has(:shared)
   if verb is :link(_) and not may_be_linked and links.size > 0 { return false }
@@ -176,21 +238,22 @@ fn Model.fits(self, verb: Verb, clauses: Clauses, at: Int) -> Bool {
   start = at - afters.size
   for offset, (context, kind) in afters.reversed() + befores {
     other = if offset < afters.size { start + offset } else { start + offset + 1 }
-    if not @is_of_kind(kind, other) { return false }
+    if not @is_of_kind(kind, other, area) { return false }
     if context == :after_adjacent and not @are_near(other, other + 1) { return false }
     if context == :before_adjacent and not @are_near(other - 1, other) { return false }
   }
 
-  @is_of_kind(clauses.kind, at)
+  @is_of_kind(clauses.kind, at, area)
 }
 
 fn Model.are_near(self, left: Int, right: Int) -> Bool {
   @tones[left].links.any(a => @tones[right].links.any(b => (a - b).abs() <= 1))
 }
 
-fn Model.accepts(self, clauses: Clauses, syllable: Int) -> Bool {
-  sounds = @syllables.get(syllable) else return false
-  if clauses.position is some(position) and position != syllable { return false }
+fn Model.accepts(self, clauses: Clauses, syllable: Int, area: Run) -> Bool {
+  if not area.has(syllable) { return false }
+  sounds = @syllables[syllable]
+  if clauses.position is some(position) and area.first + position != syllable { return false }
   if clauses.having.size > 0 and clauses.having.all(sound => not sounds.has(sound)) { return false }
   if clauses.lacking.any(sound => sounds.has(sound)) { return false }
 
@@ -199,11 +262,11 @@ fn Model.accepts(self, clauses: Clauses, syllable: Int) -> Bool {
     :toneless => load == 0
     :toned => load > 0
     :contour => load > 1
-    :initial => syllable == 0
-    :noninitial => syllable != 0
-    :final => syllable + 1 == @syllables.size
-    :nonfinal => syllable + 1 != @syllables.size
-    :penultimate => syllable + 2 == @syllables.size
+    :initial => syllable == area.first
+    :noninitial => syllable != area.first
+    :final => syllable == area.last
+    :nonfinal => syllable != area.last
+    :penultimate => syllable + 1 == area.last
   })
 }
 
@@ -224,22 +287,34 @@ fn counted_from(side: Direction, count: Int) -> List<Int> {
 // Applies a rule, and returns its panel in the notation of notation.tests.
 pub fn Model.apply(edit self, rule: RuleSample) -> Text {
   before = copy self
+  var picked = List<Int>()
+  for area in before.runs(rule.clauses().within) { picked += @apply_in(area, rule, before) }
+
+  deleted = if rule.verb is :delete { picked.sorted() } else { [] }
+  panel = @written(before, deleted)
+  for at in deleted.reversed() { _ = @tones.remove(at) }
+  panel
+}
+
+// Changes the links of the tones that the rule picks in this area, and returns those tones.
+fn Model.apply_in(edit self, area: Run, rule: RuleSample, before: Model) -> List<Int> {
   clauses = rule.clauses()
-  var picked = counted_from(:left, @tones.size).filter(at => before.fits(rule.verb, clauses, at))
+  var picked =
+    counted_from(:left, @tones.size).filter(at => before.fits(rule.verb, clauses, at, area))
   if clauses.end == :left { picked = copy picked.first_items(1) }
   if clauses.end == :right { picked = copy picked.last_items(1) }
   if rule.verb is :link(:right) { picked.reverse() }
   for at in picked {
     links = before.tones[at].links
-    accepted = links.filter(syllable => before.accepts(clauses, syllable))
+    accepted = links.filter(syllable => before.accepts(clauses, syllable, area))
     match rule.verb {
       :link(from) => for syllable in counted_from(from, @syllables.size) {
-        if @accepts(clauses, syllable) and @try_link(at, syllable) { break }
+        if @accepts(clauses, syllable, area) and @try_link(at, syllable) { break }
       }
       :spread(way, limit) => for step in 1..=if limit == 0 { 99 } else { limit } {
         if links.is_empty() { break }
         syllable = if way == :left { links[0] - step } else { links[links.size - 1] + step }
-        if not before.accepts(clauses, syllable) or not @try_link(at, syllable) { break }
+        if not before.accepts(clauses, syllable, area) or not @try_link(at, syllable) { break }
       }
       :detach => @tones[at].links.retain(syllable => not accepted.has(syllable))
       :detach_end(end, is_all_but) => {
@@ -252,10 +327,7 @@ pub fn Model.apply(edit self, rule: RuleSample) -> Text {
     }
   }
 
-  deleted = if rule.verb is :delete { picked } else { [] }
-  panel = @written(before, deleted)
-  for at in deleted.reversed() { _ = @tones.remove(at) }
-  panel
+  picked
 }
 
 pub fn Model.still(self) -> Text { @written(self, []) }

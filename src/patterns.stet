@@ -1,6 +1,8 @@
-// Finds the tones and the syllables that a rule speaks of.
+// Finds the tones and the syllables that a rule speaks of. `within` is the name of the domains that
+// the rule applies in, or none if it applies to the whole word.
+import ./domains { Domains }
 import ./tiers { Side, Tiers }
-import ./word { Syllable }
+import ./word { Syllable, Word }
 
 pub type ToneState = floating | linked | shared | initial | final
 
@@ -11,12 +13,19 @@ pub data ToneKind { states: List<ToneState> = [], labels: List<Text> = [] }
 pub data Neighbor { side: Side, kind: ToneKind, is_adjacent: Bool }
 
 // The neighbors are in their written order, and those on each side form a chain that leads away
-// from the tone. With `only`, just the leftmost or rightmost match counts.
+// from the tone. With `only`, just the leftmost or rightmost match counts, in each domain that
+// the rule is within.
 pub data TonePattern { kind: ToneKind, neighbors: List<Neighbor> = [], only: Side? = none }
 
 // These say what README.md means by a pattern. They go by the links themselves, and share no helper
 // with the code that finds the tones.
-spec fn ToneState.describes(self, tiers: Tiers, tone: Size) -> Bool {
+spec fn ToneState.describes(
+  self,
+  tiers: Tiers,
+  domains: Domains,
+  frame: Text?,
+  tone: Size,
+) -> Bool {
   match self {
     :floating => every link in tiers.links { link.tone != tone }
     :linked => any link in tiers.links { link.tone == tone }
@@ -25,14 +34,17 @@ spec fn ToneState.describes(self, tiers: Tiers, tone: Size) -> Bool {
         a.tone == tone and b.tone == tone and a.syllable < b.syllable
       }
     }
-    :initial => every other in tiers.tones { tone <= other }
-    :final => every other in tiers.tones { other <= tone }
+    :initial => every other in tiers.tones {
+      tone <= other or not domains.joins(frame, tone, other)
+    }
+    :final => every other in tiers.tones { other <= tone or not domains.joins(frame, tone, other) }
   }
 }
 
-spec fn ToneKind.describes(self, tiers: Tiers, labels: [Text], tone: Size) -> Bool {
-  (@labels.is_empty() or (labels.get(tone) is some(label) and @labels.has(label)))
-    and every state in @states { state.describes(tiers, tone) }
+spec fn ToneKind.describes(self, tiers: Tiers, word: Word, within: Text?, tone: Size) -> Bool {
+  (@labels.is_empty() or (word.tone_labels.get(tone) is some(label) and @labels.has(label)))
+    and word.domains.joins(within, tone, tone)
+    and every state in @states { state.describes(tiers, word.domains, within, tone) }
 }
 
 spec fn comes_next(tiers: Tiers, left: Size, right: Size) -> Bool {
@@ -47,14 +59,16 @@ spec fn have_near_links(tiers: Tiers, left: Size, right: Size) -> Bool {
   }
 }
 
-spec fn Neighbor.stands_by(self, tiers: Tiers, labels: [Text], tone: Size) -> Bool {
+spec fn Neighbor.stands_by(self, tiers: Tiers, word: Word, within: Text?, tone: Size) -> Bool {
   any other in tiers.tones {
-    @kind.describes(tiers, labels, other) and match @side {
-      :left =>
-        comes_next(tiers, other, tone) and (not @is_adjacent or have_near_links(tiers, other, tone))
-      :right =>
-        comes_next(tiers, tone, other) and (not @is_adjacent or have_near_links(tiers, tone, other))
-    }
+    word.domains.joins(within, tone, other)
+      and @kind.describes(tiers, word, within, other)
+      and match @side {
+        :left => comes_next(tiers, other, tone)
+          and (not @is_adjacent or have_near_links(tiers, other, tone))
+        :right => comes_next(tiers, tone, other)
+          and (not @is_adjacent or have_near_links(tiers, tone, other))
+      }
   }
 }
 
@@ -64,34 +78,38 @@ spec fn is_in_place(
   neighbors: [Neighbor],
   index: Int,
   tiers: Tiers,
-  labels: [Text],
+  word: Word,
+  within: Text?,
   at: Int,
 ) -> Bool {
   neighbor = neighbors.get(index) else return false
   passed = neighbors[..index].count(earlier => earlier.side == neighbor.side)
   tiers.tones.get(if neighbor.side == :left { at - passed } else { at + passed }) is some(nearer)
-    and neighbor.stands_by(tiers, labels, nearer)
+    and neighbor.stands_by(tiers, word, within, nearer)
 }
 
-spec fn TonePattern.describes(self, tiers: Tiers, labels: [Text], tone: Size) -> Bool {
-  @kind.describes(tiers, labels, tone) and any at, other in tiers.tones {
-    other == tone
-      and every index in 0..@neighbors.size { is_in_place(@neighbors, index, tiers, labels, at) }
+spec fn TonePattern.describes(self, tiers: Tiers, word: Word, within: Text?, tone: Size) -> Bool {
+  @kind.describes(tiers, word, within, tone) and any at, other in tiers.tones {
+    other == tone and every index in 0..@neighbors.size {
+      is_in_place(@neighbors, index, tiers, word, within, at)
+    }
   }
 }
 
-pub spec fn TonePattern.picks(self, tiers: Tiers, labels: [Text], tone: Size) -> Bool {
-  tiers.tones.has(tone) and @describes(tiers, labels, tone) and every other in tiers.tones {
-    if @only is some(side) and @describes(tiers, labels, other) {
+pub spec fn TonePattern.picks(self, tiers: Tiers, word: Word, within: Text?, tone: Size) -> Bool {
+  tiers.tones.has(tone) and @describes(tiers, word, within, tone) and every other in tiers.tones {
+    if @only is some(side)
+        and @describes(tiers, word, within, other)
+        and word.domains.joins(within, tone, other) {
       if side == :left { tone <= other } else { other <= tone }
     }
   }
 }
 
 // Returns the numbers of the tones that match, from left to right.
-pub fn TonePattern.find(self, tiers: Tiers, labels: [Text]) -> List<Size> {
+pub fn TonePattern.find(self, tiers: Tiers, word: Word, within: Text?) -> List<Size> {
   claim every tone in result { tiers.tones.has(tone) }
-  claim every tone: Size { result.has(tone) == @picks(tiers, labels, tone) }
+  claim every tone: Size { result.has(tone) == @picks(tiers, word, within, tone) }
   claim every j in 0..result.size {
     every i in 0..j { result[i] < result[j] }
   }
@@ -99,34 +117,42 @@ pub fn TonePattern.find(self, tiers: Tiers, labels: [Text]) -> List<Size> {
   var found = List<Size>()
   for at, tone in tiers.tones {
     invariant every done: Size {
-      found.has(done) == (tiers.tones[..at].has(done) and @describes(tiers, labels, done))
+      found.has(done) == (tiers.tones[..at].has(done) and @describes(tiers, word, within, done))
     }
 
-    if @kind.matches(tiers, labels, at) and @has_neighbors(tiers, labels, at) { found.push(tone) }
+    if @kind.matches(tiers, word, within, at) and @has_neighbors(tiers, word, within, at) {
+      found.push(tone)
+    }
   }
 
   side = @only else return found
-  if side.outermost(found) is some(tone) { [tone] } else { [] }
+  var outermost = List<Size>()
+  for at, tone in found {
+    if word.domains.is_at_edge(within, found, at, side) { outermost.push(tone) }
+  }
+
+  outermost
 }
 
-fn ToneKind.matches(self, tiers: Tiers, labels: [Text], at: Size) -> Bool {
-  claim result == @describes(tiers, labels, tiers.tones[at])
+fn ToneKind.matches(self, tiers: Tiers, word: Word, within: Text?, at: Size) -> Bool {
+  claim result == @describes(tiers, word, within, tiers.tones[at])
 
   tone = tiers.tones[at]
-  if not @labels.is_empty() and not @labels.has(labels[tone]) { return false }
+  if not @labels.is_empty() and not @labels.has(word.tone_labels[tone]) { return false }
+  if not word.domains.has_tone(within, tone) { return false }
   @states.all(state => match state {
     :floating => tiers.edge(tone, :left) is none
     :linked => tiers.edge(tone, :left) is not none
     :shared => tiers.edge(tone, :left) != tiers.edge(tone, :right)
-    :initial => at == 0
-    :final => at == tiers.tones.size - 1
+    :initial => word.domains.is_at_edge(within, tiers.tones, at, :left)
+    :final => word.domains.is_at_edge(within, tiers.tones, at, :right)
   })
 }
 
-fn TonePattern.has_neighbors(self, tiers: Tiers, labels: [Text], at: Size) -> Bool {
+fn TonePattern.has_neighbors(self, tiers: Tiers, word: Word, within: Text?, at: Size) -> Bool {
   require at < tiers.tones.size
   claim result
-    == every index in 0..@neighbors.size { is_in_place(@neighbors, index, tiers, labels, at) }
+    == every index in 0..@neighbors.size { is_in_place(@neighbors, index, tiers, word, within, at) }
 
   // These are the ends of the run of tones that has matched so far.
   var left = at, right = at
@@ -135,19 +161,20 @@ fn TonePattern.has_neighbors(self, tiers: Tiers, labels: [Text], at: Size) -> Bo
     invariant right == at + @neighbors[..index].count(done => done.side == :right)
 
     end = if neighbor.side == :left { left } else { right }
-    if not neighbor.is_beside(tiers, labels, end) { return false }
+    if not neighbor.is_beside(tiers, word, within, end) { return false }
     if neighbor.side == :left { left -= 1 } else { right += 1 }
   }
 
   true
 }
 
-fn Neighbor.is_beside(self, tiers: Tiers, labels: [Text], at: Size) -> Bool {
+fn Neighbor.is_beside(self, tiers: Tiers, word: Word, within: Text?, at: Size) -> Bool {
   require at < tiers.tones.size
-  claim result == @stands_by(tiers, labels, tiers.tones[at])
+  claim result == @stands_by(tiers, word, within, tiers.tones[at])
 
+  if word.domains.is_at_edge(within, tiers.tones, at, @side) { return false }
   other = if @side == :left { at - 1 } else { at + 1 }
-  if not (0 <= other < tiers.tones.size) or not @kind.matches(tiers, labels, other) { return false }
+  if not @kind.matches(tiers, word, within, other) { return false }
   not @is_adjacent or are_adjacent(tiers, tiers.tones[min(at, other)], tiers.tones[max(at, other)])
 }
 
@@ -190,40 +217,58 @@ spec fn is_contour(tiers: Tiers, syllable: Int) -> Bool {
   }
 }
 
-spec fn SyllableTest.describes(self, tiers: Tiers, syllable: Syllable, at: Int) -> Bool {
+// Edges and positions are those of the syllables from `first` to `last`.
+spec fn SyllableTest.describes(
+  self,
+  tiers: Tiers,
+  syllable: Syllable,
+  at: Int,
+  first: Int,
+  last: Int,
+) -> Bool {
   match self {
     :state(:toneless) => not is_toned(tiers, at)
     :state(:toned) => is_toned(tiers, at)
     :state(:contour) => is_contour(tiers, at)
-    :state(:initial) => at == 0
-    :state(:noninitial) => at != 0
-    :state(:final) => at + 1 == tiers.syllable_count
-    :state(:nonfinal) => at + 1 != tiers.syllable_count
-    :state(:penultimate) => at + 2 == tiers.syllable_count
-    :at(position) => at == position
+    :state(:initial) => at == first
+    :state(:noninitial) => at != first
+    :state(:final) => at == last
+    :state(:nonfinal) => at != last
+    :state(:penultimate) => at + 1 == last
+    :at(position) => at == first + position
     :has_any(sounds) => any sound in sounds { syllable.sounds.has(sound) }
     :has_none(sounds) => every sound in sounds { not syllable.sounds.has(sound) }
   }
 }
 
-spec fn SyllablePattern.accepts(self, tiers: Tiers, syllables: [Syllable], at: Int) -> Bool {
-  syllables.get(at) is some(syllable)
-    and every test in @tests { test.describes(tiers, syllable, at) }
-}
-
-// Says, for each syllable, whether README.md has the pattern accept it.
-pub spec fn SyllablePattern.accepted(self, tiers: Tiers, syllables: [Syllable]) -> [Bool] {
-  range_list(0, syllables.size).map(at => @accepts(tiers, syllables, at))
+pub spec fn SyllablePattern.accepts(
+  self,
+  tiers: Tiers,
+  word: Word,
+  within: Text?,
+  at: Int,
+) -> Bool {
+  syllable = word.syllables.get(at) else return false
+  if within is none {
+    every test in @tests {
+      test.describes(tiers, syllable, at, 0, tiers.syllable_count - 1)
+    }
+  } else {
+    any domain in word.domains.all {
+      domain.name == within and domain.span.covers(at) and every test in @tests {
+        test.describes(tiers, syllable, at, domain.span.first, domain.span.last)
+      }
+    }
+  }
 }
 
 // Returns whether each syllable matches.
-pub fn SyllablePattern.find(self, tiers: Tiers, syllables: [Syllable]) -> List<Bool> {
-  require syllables.size == tiers.syllable_count
-  claim result.size == syllables.size
-  claim every at, is_found in result { is_found == @accepts(tiers, syllables, at) }
-  claim result == @accepted(tiers, syllables)
+pub fn SyllablePattern.find(self, tiers: Tiers, word: Word, within: Text?) -> List<Bool> {
+  require word.syllables.size == tiers.syllable_count
+  claim result.size == word.syllables.size
+  claim every at, is_found in result { is_found == @accepts(tiers, word, within, at) }
 
-  var tone_counts = List.filled(syllables.size, 0)
+  var tone_counts = List.filled(word.syllables.size, 0)
   for link in tiers.links {
     invariant every at, count in tone_counts {
       count >= 0
@@ -242,12 +287,31 @@ pub fn SyllablePattern.find(self, tiers: Tiers, syllables: [Syllable]) -> List<B
     tone_counts[link.syllable] += 1
   }
 
-  List.filled_by(syllables.size, at => @tests.all(test => match test {
-    :state(state) => state.holds(at, syllables.size - 1 - at, tone_counts[at])
-    :at(position) => at == position
-    :has_any(sounds) => syllables[at].sounds.any(sound => sounds.has(sound))
-    :has_none(sounds) => not syllables[at].sounds.any(sound => sounds.has(sound))
-  }))
+  var found = List.filled(word.syllables.size, false)
+  for span in word.domains.spans(within, word.syllables.size) {
+    for at in span.first..span.last + 1 {
+      if @passes(word.syllables[at], at - span.first, span.last - at, tone_counts[at]) {
+        found[at] = true
+      }
+    }
+  }
+
+  found
+}
+
+fn SyllablePattern.passes(
+  self,
+  syllable: Syllable,
+  from_start: Int,
+  from_end: Int,
+  tone_count: Int,
+) -> Bool {
+  @tests.all(test => match test {
+    :state(state) => state.holds(from_start, from_end, tone_count)
+    :at(position) => from_start == position
+    :has_any(sounds) => syllable.sounds.any(sound => sounds.has(sound))
+    :has_none(sounds) => not syllable.sounds.any(sound => sounds.has(sound))
+  })
 }
 
 fn SyllableState.holds(self, from_start: Int, from_end: Int, tone_count: Int) -> Bool {

@@ -2,7 +2,7 @@ import ./notation { word_of }
 
 fn tones(pattern: TonePattern) -> List<Size> {
   word = word_of("a . a . a . a . a", "H:1-2 H:3 H:5 L H:5")
-  pattern.find(word.start, word.tone_labels)
+  pattern.find(word.start, word, none)
 }
 
 fn in_state(state: ToneState) -> List<Size> {
@@ -33,14 +33,13 @@ test "a neighbor is the next tone on the tier, and an adjacent one has no syllab
 
 test "a contour may have more than two tones" {
   word = word_of("a . a", "L:1 H:1 L:1-2")
-  expect SyllablePattern { tests: [:state(:contour)] }.find(word.start, word.syllables)
-    == [true, false]
+  expect SyllablePattern { tests: [:state(:contour)] }.find(word.start, word, none) == [true, false]
 }
 
 // Writes an x for each syllable that passes.
 fn syllables(tests: [SyllableTest]) -> Text {
   word = word_of("b a . t a . d i . a", "H:1 L:1-2")
-  found = SyllablePattern { tests: copy tests }.find(word.start, word.syllables)
+  found = SyllablePattern { tests: copy tests }.find(word.start, word, none)
   found.map(is_found => if is_found { "x" } else { "." }).join("")
 }
 

@@ -8,13 +8,15 @@ import ./word { Word }
 
 pub type Action = link(from: Side) | spread(side: Side, limit: Size?) | detach(Branches) | delete
 
-// `wording` is the rule as the researcher wrote it, for its panels' captions.
+// `wording` is the rule as the researcher wrote it, for its panels' captions. With `within`, it
+// applies in each domain of that name.
 pub data Rule {
   name: Text,
   wording: Text,
   action: Action,
   tones: TonePattern,
   syllables: SyllablePattern,
+  within: Text? = none,
 }
 
 // Only the picked tones change, and only in the way that the action names.
@@ -36,7 +38,7 @@ pub spec fn is_confined(action: Action, picked: [Size], before: Tiers, after: Ti
 // and says what becomes of each.
 pub spec fn Rule.gives(self, word: Word, before: Tiers, after: Tiers) -> Bool {
   after.syllable_count == before.syllable_count and every tone: Size {
-    if @tones.picks(before, word.tone_labels, tone) {
+    if @tones.picks(before, word, @within, tone) {
       @has_moved(tone, word, before, after)
     } else {
       is_untouched(tone, before, after)
@@ -55,11 +57,18 @@ spec fn Rule.has_moved(self, tone: Size, word: Word, before: Tiers, after: Tiers
   if @action is :link(from) {
     any turn: Tiers {
       is_turn_of(tone, from, before, turn, after)
-        and @action.leaves(tone, @syllables.accepted(turn, word.syllables), turn, after)
+        and @action.leaves(tone, @accepted(tone, word, turn), turn, after)
     }
   } else {
-    @action.leaves(tone, @syllables.accepted(before, word.syllables), before, after)
+    @action.leaves(tone, @accepted(tone, word, before), before, after)
   }
+}
+
+// Says, for each syllable, whether README.md has the rule accept it for this tone.
+spec fn Rule.accepted(self, tone: Size, word: Word, tiers: Tiers) -> [Bool] {
+  range_list(0, word.syllables.size).map(at => {
+    @syllables.accepts(tiers, word, @within, at) and word.domains.encloses(@within, tone, at)
+  })
 }
 
 // Whether a tone and its links are, in `after`, what this action makes of them in `start`.
@@ -90,22 +99,36 @@ spec fn is_turn_of(tone: Size, from: Side, before: Tiers, turn: Tiers, after: Ti
 // The tones are picked once, before anything changes, so a rule never feeds itself new ones.
 pub fn Rule.apply(self, word: Word, before: Tiers) -> Tiers {
   require before.syllable_count == word.syllables.size
-  claim is_confined(@action, @tones.find(before, word.tone_labels), before, result)
+  claim is_confined(@action, @tones.find(before, word, @within), before, result)
   claim @gives(word, before, result)
 
-  picked = @tones.find(before, word.tone_labels)
-  allowed = @syllables.find(before, word.syllables)
-  var tiers = before
+  // A rule within a domain changes only that domain's tones, and only their links to its syllables,
+  // unless it deletes them.
+  claim every tone: Size {
+    if not word.domains.joins(@within, tone, tone) { is_untouched(tone, before, result) }
+  }
+
+  claim every link: Link {
+    if result.tones.has(link.tone) and result.links.has(link) != before.links.has(link) {
+      word.domains.encloses(@within, link.tone, link.syllable)
+    }
+  }
+
+  picked = @tones.find(before, word, @within)
+  var tiers = before, matching = @syllables.find(before, word, @within)
   turns = if @action is :link(:right) { picked.reversed() } else { copy picked }
   for at, tone in turns {
     invariant is_confined(@action, picked, before, tiers)
     invariant has_gone_through(self, turns[..at], word, before, tiers)
 
+    // Linking looks at the syllables again for each tone. That's what pairs tones with toneless
+    // syllables one to one.
+    if @action is :link(_) { matching = @syllables.find(tiers, word, @within) }
+    allowed = word.domains.confine(@within, tone, matching)
+
     spec turn = tiers
     match @action {
-      // Linking looks at the syllables again for each tone. That's what pairs tones with toneless
-      // syllables one to one.
-      :link(from) => moves.link(edit tiers, tone, from, @syllables.find(tiers, word.syllables))
+      :link(from) => moves.link(edit tiers, tone, from, allowed)
       :spread(side, limit) => moves.spread(edit tiers, tone, side, limit else allowed.size, allowed)
       :detach(branches) => moves.detach(edit tiers, tone, branches, allowed)
       :delete => tiers.delete(tone)

@@ -39,14 +39,14 @@ proof fn one_more_turn(
 
   require rule.action.leaves(
     turns[at],
-    rule.syllables.accepted(if rule.action is :link(_) { turn } else { before }, word.syllables),
+    rule.accepted(turns[at], word, if rule.action is :link(_) { turn } else { before }),
     turn,
     next,
   )
   claim has_gone_through(rule, turns[..at + 1], word, before, next)
 
   tone = turns[at]
-  allowed = rule.syllables.accepted(before, word.syllables)
+  allowed = rule.accepted(tone, word, before)
   match rule.action {
     :link(from) => { prove is_turn_of(tone, from, before, turn, next) }
     :spread(side, limit) =>

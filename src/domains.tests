@@ -1,0 +1,153 @@
+// Tries rules that name domains, on words that are typed out as a researcher would.
+import ./analysis
+import ./derivation
+import ./listing
+import ./model {
+  Condition, Context, Direction, Model, Name, PhraseSample, Qualifier, RuleSample, Run, Scope,
+  Target, Tone, Verb,
+}
+import ./notation { written }
+
+fn word_lines(name: Str, sounds: Str, tones: Str, domains: Str) -> Text {
+  "word {name}\nsounds {sounds}\ntones {tones}\ndomains {domains}\n"
+}
+
+fn listed(rules: [Str], words: [Text]) -> Text {
+  listing.write(analysis.parse(rules.map(rule => "rule R: {rule}\n").join("") + words.join("")))
+}
+
+// Returns the surface tones of a word of six syllables.
+fn surface(tones: Str, domains: Str, rules: [Str]) -> Text {
+  line = listed(rules, [word_lines("w", "a . a . a . a . a . a", tones, domains)])
+  copy line.trim_prefix("w\t").trim_suffix("\n")
+}
+
+const kulamato = "k u . l a . m a . t o"
+
+test "each Mende noun of a phrase keeps its own melody" {
+  expect listed(
+    [
+      "link tones to toneless syllables from left within noun",
+      "spread tones right onto toneless syllables within noun",
+      "link tones to final syllable within noun",
+    ],
+    [
+      word_lines(
+        "nyaha felama",
+        "ny a . h a . f e . l a . m a",
+        "L:(1) H:(1) L:(1) H:(3) L:(3)",
+        "noun:1-2 noun:3-5",
+      ),
+      word_lines(
+        "felama mba",
+        "f e . l a . m a . mb a",
+        "H:(1) L:(1) L:(4) H:(4)",
+        "noun:4 noun:1-3",
+      ),
+    ],
+  ) == "nyaha felama\tL:1 H:2 L:2 H:3 L:4-5\nfelama mba\tH:1 L:2-3 L:4 H:4\n"
+}
+
+test "neighbors, last and penultimate count inside each domain, and a clitic is left alone" {
+  sounds = "{kulamato} . b a . n i . s e . k o"
+  expect listed(
+    ["delete H after H within word", "link last linked H to penultimate syllable within word"],
+    [word_lines("two words and a clitic", sounds, "H:1 H:2 H:5 H:8", "word:1-4 word:5-7")],
+  ) == "two words and a clitic\tH:1,3 H:5-6 H:8\n"
+}
+
+test "a link that passes an edge can't be crossed, and counts for conditions" {
+  expect surface("L:(1) H:1-4 M:(3)", "w:3-6", ["link M to syllables within w"]) == "L H:1-4 M:4"
+  expect surface("H:1-3 M:(3)", "w:3-6", ["link M to toneless syllables within w"]) == "H:1-3 M:4"
+  expect surface("H:2-3 H:5", "w:1-2 w:5", ["delete shared H within w"]) == "H:5"
+  expect surface("H:1,4 L:(2) M:5", "w:1-2", ["delete L after linked H within w"]) == "H:1,4 M:5"
+}
+
+test "a tone belongs where its home is, wherever its links go" {
+  moved = ["link linked H to final syllable", "detach H from initial syllable"]
+  expect surface("H:1", "a:1-3 b:4-6", moved + ["delete H within b"]) == "H:6"
+  expect surface("H:1", "a:1-3 b:4-6", moved + ["delete H within a"]) == ""
+  expect surface("H:1", "a:1-3 b:4-6", moved + ["detach H within a", "detach H within b"]) == "H:6"
+}
+
+test "spreading starts from the outermost link, even one that's outside" {
+  expect surface("H:1,5", "w:1-3", ["spread H right within w"]) == "H:1,5"
+  moved = ["link linked H to final syllable", "detach H from initial syllable"]
+  expect surface("H:1", "w:1-5", moved + ["spread H left by 2 within w"]) == "H:4-6"
+  expect surface("H:1", "w:1-4", moved + ["spread H left by 2 within w"]) == "H:6"
+}
+
+fn panels_of(model: Model, rules: [RuleSample]) -> List<Text> {
+  parsed = analysis.parse(model.source(rules))
+  word = parsed.words[0]
+  derivation.derive(word, parsed.rules).map(step => written(step.panel, word.tone_labels))
+}
+
+fn check_against_model(model: Model, rules: [RuleSample]) {
+  expect panels_of(model, rules) == model.panels(rules)
+}
+
+test "every panel of a word with domains matches the plain model's" (
+  phrase: PhraseSample,
+  rules: List<(RuleSample, Scope?)>,
+) {
+  check_against_model(
+    Model.of_phrase(phrase),
+    rules.map(((rule, scope)) => if scope is some(chosen) { rule.scoped(chosen) } else { rule }),
+  )
+}
+
+// Its first stem straddles two words, and its last syllable is in no domain. Links pass edges both
+// ways, as they could after some rules.
+const tangled = Model {
+  syllables: [[:a], [:a], [:b, :a], [:a], [:a], [:a], [:a]],
+  tones: [
+    Tone { label: :l, links: [], home: 0 },
+    Tone { label: :h, links: [0, 1], home: 0 },
+    Tone { label: :h, links: [1, 3], home: 1 },
+    Tone { label: :l, links: [], home: 2 },
+    Tone { label: :h, links: [3], home: 3 },
+    Tone { label: :l, links: [], home: 4 },
+    Tone { label: :h, links: [5, 6], home: 5 },
+    Tone { label: :l, links: [6], home: 6 },
+  ],
+  domains: [
+    (:phonological_word, Run { first: 3, last: 5 }),
+    (:stem, Run { first: 1, last: 3 }),
+    (:phonological_word, Run { first: 0, last: 2 }),
+    (:stem, Run { first: 5, last: 5 }),
+  ],
+}
+
+const verbs: List<Verb> = [
+  :link(:left),
+  :link(:right),
+  :spread(:left, 0),
+  :spread(:right, 0),
+  :spread(:right, 1),
+  :detach,
+  :detach_end(:right, false),
+  :detach_end(:left, true),
+  :delete,
+]
+
+// Returns the qualifiers whose meaning a domain's edges could change.
+fn edge_qualifiers() -> List<Qualifier> {
+  var qualifiers: List<Qualifier> = [:end(:left), :end(:right), :position(0), :position(1)]
+  for condition in Condition.all { qualifiers.push(:condition(condition)) }
+  for target in Target.all { qualifiers.push(:target(target)) }
+  for context in Context.all { qualifiers.push(:neighbor(context, [], [])) }
+  qualifiers + [:neighbor(:after, [:initial], []), :neighbor(:before, [:final], [])]
+}
+
+// Generated rules with several conditions seldom apply, so this tries them in turn.
+test "every pair of conditions within a domain matches the plain model's" {
+  (name, verb) = (each(Name.all), each(verbs))
+  for first in edge_qualifiers() {
+    for second in edge_qualifiers() {
+      check_against_model(tangled, [
+        RuleSample { verb, qualifiers: [first, second, :scope(:within(name))] },
+      ])
+    }
+  }
+}
