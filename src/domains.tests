@@ -151,3 +151,89 @@ test "every pair of conditions within a domain matches the plain model's" {
     }
   }
 }
+
+// Returns a domain as a word alone, or none if a link passes one of its edges.
+fn Model.cut_out(self, run: Run) -> Model? {
+  for tone in @tones {
+    for link in tone.links {
+      if (tone.home < run.first) != (link < run.first) { return none }
+      if (tone.home > run.last) != (link > run.last) { return none }
+    }
+  }
+
+  tones = @tones.filter(tone => run.has(tone.home)).map(tone => Tone {
+    label: tone.label,
+    links: tone.links.map(link => link - run.first),
+    home: tone.home - run.first,
+  })
+
+  Model { syllables: copy @syllables[run.first..run.last + 1], tones }
+}
+
+// Returns the links that the program leaves to each of the word's tones, or none for a deleted one.
+fn outcome(model: Model, rule: RuleSample) -> List<List<Int>?> {
+  parsed = analysis.parse(model.source([rule]))
+  after = parsed.rules[0].apply(parsed.words[0], parsed.words[0].start)
+  parsed.words[0].start.tones.map(tone => if after.tones.has(tone) {
+    after.links.filter(link => link.tone == tone).map(link => Int(link.syllable)).sorted()
+  } else {
+    none
+  })
+}
+
+// Both sides are the program's own answers, so this doesn't depend on the model's idea of `within`.
+// Returns how many domains could be compared.
+fn check_as_words_alone(model: Model, rule: RuleSample, name: Name) -> Int {
+  plain = RuleSample {
+    ..rule,
+    qualifiers: rule.qualifiers.filter(q => q is not :scope(_)).last_items(3),
+  }
+
+  together = outcome(model, plain.scoped(:within(name)))
+  var compared = 0
+  for (_, run) in model.domains.filter(((other, _)) => other == name) {
+    alone = model.cut_out(run) else continue
+    earlier = model.tones.count(tone => tone.home < run.first)
+    for at, links in outcome(alone, plain) {
+      expect together[earlier + at] == links?.map(link => link + run.first)
+    }
+
+    compared += 1
+  }
+
+  compared
+}
+
+test "where no link passes its edges, a domain is treated as a word alone" (
+  phrase: PhraseSample,
+  rules: List<RuleSample>,
+) {
+  for rule in rules {
+    for name in Name.all {
+      _ = check_as_words_alone(Model.of_phrase(phrase), rule, name)
+    }
+  }
+}
+
+// Its stems have tones on both sides of them, and no link passes their edges.
+const tidy = Model {
+  syllables: [[:a], [:a], [:a], [:a], [:a], [:a], [:a]],
+  tones: [
+    Tone { label: :h, links: [0], home: 0 },
+    Tone { label: :l, links: [], home: 1 },
+    Tone { label: :h, links: [2, 3], home: 2 },
+    Tone { label: :l, links: [3], home: 3 },
+    Tone { label: :h, links: [4], home: 4 },
+    Tone { label: :l, links: [], home: 4 },
+    Tone { label: :h, links: [], home: 5 },
+    Tone { label: :l, links: [], home: 6 },
+  ],
+  domains: [(:stem, Run { first: 1, last: 3 }), (:stem, Run { first: 4, last: 5 })],
+}
+
+test "every pair of conditions treats each stem as a word alone" {
+  (verb, first) = (each(verbs), each(edge_qualifiers()))
+  for second in edge_qualifiers() {
+    expect check_as_words_alone(tidy, RuleSample { verb, qualifiers: [first, second] }, :stem) == 2
+  }
+}
