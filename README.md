@@ -88,6 +88,12 @@ though each were the whole word.
   from the outermost link. `detach` spares links to syllables outside, but `delete` takes them with
   their tone.
 
+**`of NAME`** may follow the labels, or the word `tones`, for the picked tone or any neighbor. It may
+also follow `syllables` and any position, ahead of `with`.
+- It narrows that description to the tones or syllables of domains with that name. The description's
+  edges and position count inside each such domain, even under `within`, but `first` and `last` don't.
+- It doesn't stop a rule from reaching across a boundary.
+
 Some familiar rules:
 
     rule Association: link tones to toneless syllables from left
@@ -98,6 +104,8 @@ Some familiar rules:
     rule Shift: detach shared H from all but its last syllable
     rule Meeussen’s Rule: delete H after adjacent H
     rule Stray Erasure: delete floating tones
+    rule Melody: link floating H to syllable 2 of stem within verb
+    rule Stem Meeussen: delete initial H of stem after adjacent H
 
 Each list in a rule that names tones or sounds that no word in the file has gets one warning on
 standard error, in the order that the lists are written. The sheet and the exit code stay the same.

@@ -4,7 +4,7 @@ import ./derivation
 import ./listing
 import ./model {
   Condition, Context, Direction, Model, Name, PhraseSample, Qualifier, RuleSample, Run, Scope,
-  Target, Tone, Verb,
+  Scopes, Target, Tone, Verb,
 }
 import ./notation { written }
 
@@ -77,6 +77,65 @@ test "spreading starts from the outermost link, even one that's outside" {
   expect surface("H:1", "w:1-4", moved + ["spread H left by 2 within w"]) == "H:6"
 }
 
+test "a rule can aim at a stem, and still see across its edge" {
+  expect listed(
+    [
+      "link floating H to syllable 2 of stem within verb",
+      "delete initial H of stem after adjacent H",
+    ],
+    [
+      word_lines("a long stem", "t u . k a . b o . n e . r a . n a", "H:(6)", "verb:1-6 stem:3-6"),
+      word_lines(
+        "a short stem first",
+        "t u . k a . ly a . b a . b o . n a",
+        "H:(3) H:(6)",
+        "verb:1-3 stem:3 verb:4-6 stem:5-6",
+      ),
+      word_lines("four highs", kulamato, "H:1 H:2 H:3 H:4", "stem:3-4"),
+      "word no domains\nsounds {kulamato}\ntones H:1 H:2 H\n",
+    ],
+  )
+    == "a long stem\tH:4\na short stem first\tH H:6\nfour highs\tH:1 H:2 H:4\nno domains\tH:1 H:2 H\n"
+}
+
+test "a tone can spread over an edge, and detach spares that link, but delete takes it" {
+  expect listed(
+    [
+      "spread H right by 1 onto initial syllables of word",
+      "link L to toneless syllables within word",
+      "detach shared H from its last syllable within word",
+      "delete M within stem",
+    ],
+    [
+      word_lines("over the edge", kulamato, "H:1-2 L:(3)", "word:1-2 word:3-4"),
+      word_lines("home in the stem", kulamato, "M:1-3 M:4", "stem:1"),
+      word_lines("home before the stem", kulamato, "M:1-3 M:4", "stem:2-4"),
+    ],
+  ) == "over the edge\tH:1,3 L:4\nhome in the stem\tM:4\nhome before the stem\tM:1-3\n"
+}
+
+test "edges count in each domain that `of` names, but first and last only in a rule's own" {
+  highs = "H:1 H:2 H:3 H:4 H:5 H:6"
+  expect surface(highs, "s:2-3 s:5-6", ["delete initial H of s"]) == "H:1 H:3 H:4 H:6"
+  expect surface(highs, "s:2-3 s:5-6", ["delete first H of s"]) == "H:1 H:3 H:4 H:5 H:6"
+  expect surface(highs, "s:2-3 s:5-6", ["delete first H within s"]) == "H:1 H:3 H:4 H:6"
+}
+
+test "edges count in the domain that `of` names, even where that sticks out of the rule's" {
+  domains = "stem:2-4 word:3-6"
+  expect surface("H:2 H:3 H:4", domains, ["delete initial H of stem within word"]) == "H:2 H:3 H:4"
+  expect surface("H:(5)", domains, ["link H to syllable 2 of stem within word"]) == "H:3"
+  expect surface("H:(5)", domains, ["link H to initial syllable of stem within word"]) == "H"
+}
+
+test "a domain may be called by one of the grammar's words, and its name is matched exactly" {
+  name = each("of", "within", "left", "with", "2", "tones")
+  rule = "spread H of {name} right onto syllables of {name} with a within {name}"
+  expect surface("H:1", "{name}:1-3", [rule]) == "H:1-3"
+  expect surface("H:1", "Stem:1 stems:1", ["delete H within stem"]) == "H:1"
+  expect surface("H:1", "\u{e3}:1", ["delete H within a\u{303}"]) == ""
+}
+
 fn panels_of(model: Model, rules: [RuleSample]) -> List<Text> {
   parsed = analysis.parse(model.source(rules))
   word = parsed.words[0]
@@ -89,12 +148,9 @@ fn check_against_model(model: Model, rules: [RuleSample]) {
 
 test "every panel of a word with domains matches the plain model's" (
   phrase: PhraseSample,
-  rules: List<(RuleSample, Scope?)>,
+  rules: List<(RuleSample, Scopes)>,
 ) {
-  check_against_model(
-    Model.of_phrase(phrase),
-    rules.map(((rule, scope)) => if scope is some(chosen) { rule.scoped(chosen) } else { rule }),
-  )
+  check_against_model(Model.of_phrase(phrase), rules.map(((rule, scopes)) => rule.scoped(scopes)))
 }
 
 // Its first stem straddles two words, and its last syllable is in no domain. Links pass edges both
@@ -152,6 +208,21 @@ test "every pair of conditions within a domain matches the plain model's" {
   }
 }
 
+test "every condition with `of`, alone or with another scope, matches the plain model's" {
+  var scopes = List<Scope>()
+  for name in Name.all {
+    scopes.extend([:within(name), :tones_of(name), :neighbor_of(name), :syllables_of(name)])
+  }
+
+  (verb, qualifier) = (each(verbs), each(edge_qualifiers()))
+  for first in scopes {
+    for second in scopes {
+      rule = RuleSample { verb, qualifiers: [qualifier] }
+      check_against_model(tangled, [rule.scoped([first, second])])
+    }
+  }
+}
+
 // Returns a domain as a word alone, or none if a link passes one of its edges.
 fn Model.cut_out(self, run: Run) -> Model? {
   for tone in @tones {
@@ -189,7 +260,7 @@ fn check_as_words_alone(model: Model, rule: RuleSample, name: Name) -> Int {
     qualifiers: rule.qualifiers.filter(q => q is not :scope(_)).last_items(3),
   }
 
-  together = outcome(model, plain.scoped(:within(name)))
+  together = outcome(model, plain.scoped([:within(name)]))
   var compared = 0
   for (_, run) in model.domains.filter(((other, _)) => other == name) {
     alone = model.cut_out(run) else continue

@@ -95,8 +95,9 @@ fn Reader.tone_kind(edit self) -> ToneKind {
     @at += 1
   }
 
-  if @skip("tone") or @skip("tones") { return ToneKind { states } }
-  ToneKind { states, labels: @list("a tone such as H, or the word tones", ":") }
+  is_any = @skip("tone") or @skip("tones")
+  labels = if is_any { List<Text>() } else { @list("a tone such as H, or the word tones", ":") }
+  ToneKind { states, labels, domain: @domain_after("of") }
 }
 
 fn Reader.syllables(edit self) -> SyllablePattern {
@@ -116,9 +117,10 @@ fn Reader.syllables(edit self) -> SyllablePattern {
     tests.push(:at(@count() - 1))
   }
 
+  domain = @domain_after("of")
   if @skip("with") { tests.push(:has_any(@sounds())) }
   if @skip("without") { tests.push(:has_none(@sounds())) }
-  SyllablePattern { tests }
+  SyllablePattern { tests, domain }
 }
 
 fn Reader.side(edit self) -> Side {

@@ -48,22 +48,24 @@ test "delete" {
   expect applied("delete final L after linked H", "L:1 H:2 L:3") == "L:1 H:2 [L]:-3"
 }
 
-table Faulty | wording: Str                       | message: Str {
-  empty      | ""                                 | "expected link, spread, detach or delete, but the rule ends"
-  verb       | "move H"                           | "expected link, spread, detach or delete, but found 'move'"
-  no_tone    | "delete floating"                  | "expected a tone such as H, or the word tones after 'floating', but the rule ends"
-  comma      | "delete H,"                        | "expected a tone such as H, or the word tones after 'delete', but found 'H,'"
-  misspelt   | "delete flaoting H"                | "expected the end of the rule after 'flaoting', but found 'H'"
-  no_side    | "spread H"                         | "expected left or right after 'H', but the rule ends"
-  zero       | "spread H left by 0"               | "expected a number from 1 up after 'by', but found '0'"
-  no_goal    | "link H"                           | "expected to after 'H', but the rule ends"
-  no_end     | "detach H from its syllable"       | "expected first or last after 'its', but found 'syllable'"
-  no_its     | "detach H from all but syllables"  | "expected its after 'but', but found 'syllables'"
-  no_name    | "delete H within"                  | "expected a domain such as stem after 'within', but the rule ends"
-  names      | "delete H within a, b"             | "expected a domain such as stem after 'within', but found 'a,b'"
-  run        | "delete H within a:1"              | "expected a domain such as stem after 'within', but found 'a:1'"
-  not_last   | "detach H within a from syllables" | "expected the end of the rule after 'a', but found 'from'"
-  no_kind    | "link H to heavy syllables"        | "expected the word syllables, or a kind of them (toneless, toned, contour, initial, noninitial, final, nonfinal, penultimate) after 'to', but found 'heavy'"
+table Faulty | wording: Str                         | message: Str {
+  empty      | ""                                   | "expected link, spread, detach or delete, but the rule ends"
+  verb       | "move H"                             | "expected link, spread, detach or delete, but found 'move'"
+  no_tone    | "delete floating"                    | "expected a tone such as H, or the word tones after 'floating', but the rule ends"
+  comma      | "delete H,"                          | "expected a tone such as H, or the word tones after 'delete', but found 'H,'"
+  misspelt   | "delete flaoting H"                  | "expected the end of the rule after 'flaoting', but found 'H'"
+  no_side    | "spread H"                           | "expected left or right after 'H', but the rule ends"
+  zero       | "spread H left by 0"                 | "expected a number from 1 up after 'by', but found '0'"
+  no_goal    | "link H"                             | "expected to after 'H', but the rule ends"
+  no_end     | "detach H from its syllable"         | "expected first or last after 'its', but found 'syllable'"
+  no_its     | "detach H from all but syllables"    | "expected its after 'but', but found 'syllables'"
+  no_name    | "delete H within"                    | "expected a domain such as stem after 'within', but the rule ends"
+  names      | "delete H within a, b"               | "expected a domain such as stem after 'within', but found 'a,b'"
+  run        | "delete H within a:1"                | "expected a domain such as stem after 'within', but found 'a:1'"
+  not_last   | "detach H within a from syllables"   | "expected the end of the rule after 'a', but found 'from'"
+  no_of      | "delete H after tones of"            | "expected a domain such as stem after 'of', but the rule ends"
+  late_of    | "link H to syllables with a of stem" | "expected the end of the rule after 'a', but found 'of'"
+  no_kind    | "link H to heavy syllables"          | "expected the word syllables, or a kind of them (toneless, toned, contour, initial, noninitial, final, nonfinal, penultimate) after 'to', but found 'heavy'"
 }
 
 test "a rule that can't be read says what was expected" {

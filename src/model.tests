@@ -37,7 +37,7 @@ pub type Context = after | before | after_adjacent | before_adjacent
 
 pub type Conditions = List<Condition> where it.size <= 2
 pub type Labels = List<Label> where it.size <= 2
-pub data Kind { conditions: List<Condition> = [], labels: List<Label> = [] }
+pub data Kind { conditions: List<Condition> = [], labels: List<Label> = [], domain: Name? = none }
 
 pub type Target = toneless | toned | contour | initial | noninitial | final | nonfinal | penultimate
 
@@ -48,7 +48,9 @@ pub type Verb =
   | detach_end(Direction, is_all_but: Bool)
   | delete
 
-pub type Scope = within(Name)
+// `neighbor_of` is about the neighbor that was described last.
+pub type Scope = within(Name) | tones_of(Name) | neighbor_of(Name) | syllables_of(Name)
+pub type Scopes = List<Scope> where it.size <= 3
 
 // Each of these narrows down a rule's tones or syllables.
 pub type Qualifier =
@@ -66,9 +68,10 @@ pub type Qualifier =
 pub type Qualifiers = List<Qualifier> where it.size <= 4
 pub data RuleSample { verb: Verb, qualifiers: Qualifiers }
 
-// Generated rules seldom have a scope, so this puts one in place of a qualifier.
-pub fn RuleSample.scoped(self, scope: Scope) -> RuleSample {
-  RuleSample { verb: @verb, qualifiers: @qualifiers.last_items(3) + [:scope(scope)] }
+// Generated rules seldom have a scope, so this puts some in place of other qualifiers.
+pub fn RuleSample.scoped(self, scopes: Scopes) -> RuleSample {
+  kept = @qualifiers.last_items(4 - scopes.size)
+  RuleSample { verb: @verb, qualifiers: kept + scopes.map(scope => Qualifier.scope(scope)) }
 }
 
 // A rule's qualifiers, sorted into the places that the grammar has for them.
@@ -80,6 +83,7 @@ data Clauses {
   position: Small? = none,
   having: List<Sound> = [],
   lacking: List<Sound> = [],
+  syllables_of: Name? = none,
   within: Name? = none,
 }
 
@@ -97,6 +101,11 @@ fn RuleSample.clauses(self) -> Clauses {
       :having(sound) => clauses.having.push(sound)
       :lacking(sound) => clauses.lacking.push(sound)
       :scope(:within(name)) => clauses.within = name
+      :scope(:tones_of(name)) => clauses.kind.domain = name
+      :scope(:neighbor_of(name)) => if not clauses.neighbors.is_empty() {
+        clauses.neighbors[clauses.neighbors.size - 1].1.domain = name
+      }
+      :scope(:syllables_of(name)) => clauses.syllables_of = name
     }
   }
 
@@ -165,7 +174,11 @@ fn with_places(name: Str, places: [Text]) -> Text {
 
 fn Kind.wording(self) -> Text {
   labels = if @labels.is_empty() { "tones" } else { @labels.map(label => label.name).join(",") }
-  "{@conditions.map(condition => condition.name).join(" ")} {labels}"
+  "{@conditions.map(condition => condition.name).join(" ")} {labels}{of_wording(@domain)}"
+}
+
+fn of_wording(domain: Name?) -> Text {
+  if domain is some(name) { " of {name.name}" } else { "" }
 }
 
 fn Clauses.tone_wording(self) -> Text {
@@ -178,6 +191,7 @@ fn Clauses.tone_wording(self) -> Text {
 fn Clauses.syllable_wording(self) -> Text {
   var text = @targets.map(target => target.name).join(" ")
   text += if @position is some(position) { " syllable {position + 1}" } else { " syllables" }
+  text += of_wording(@syllables_of)
   for (word, sounds) in [("with", @having), ("without", @lacking)] {
     if not sounds.is_empty() {
       text += " {word} {sounds.map(sound => sound.name).join(", ")}"
@@ -212,11 +226,17 @@ fn Model.runs(self, name: Name?) -> List<Run> {
   @domains.filter(((other, _)) => other == name).map(((_, run)) => run)
 }
 
+// Returns where a description's edges count for a syllable, or none if that's out of its bounds.
 // `area` is what the rule takes for the whole word.
+fn Model.frame(self, domain: Name?, syllable: Int, area: Run) -> Run? {
+  if not area.has(syllable) { return none }
+  if domain is none { area } else { @runs(domain).filter(run => run.has(syllable)).first() }
+}
+
 fn Model.is_of_kind(self, kind: Kind, at: Int, area: Run) -> Bool {
   tone = @tones.get(at) else return false
-  if not area.has(tone.home) { return false }
-  members = counted_from(:left, @tones.size).filter(other => area.has(@tones[other].home))
+  frame = @frame(kind.domain, tone.home, area) else return false
+  members = counted_from(:left, @tones.size).filter(other => frame.has(@tones[other].home))
   if kind.labels.size > 0 and kind.labels.all(label => label != tone.label) { return false }
   kind.conditions.all(condition => match condition {
     :floating => tone.links.size == 0
@@ -251,9 +271,9 @@ fn Model.are_near(self, left: Int, right: Int) -> Bool {
 }
 
 fn Model.accepts(self, clauses: Clauses, syllable: Int, area: Run) -> Bool {
-  if not area.has(syllable) { return false }
+  frame = @frame(clauses.syllables_of, syllable, area) else return false
   sounds = @syllables[syllable]
-  if clauses.position is some(position) and area.first + position != syllable { return false }
+  if clauses.position is some(position) and frame.first + position != syllable { return false }
   if clauses.having.size > 0 and clauses.having.all(sound => not sounds.has(sound)) { return false }
   if clauses.lacking.any(sound => sounds.has(sound)) { return false }
 
@@ -262,11 +282,11 @@ fn Model.accepts(self, clauses: Clauses, syllable: Int, area: Run) -> Bool {
     :toneless => load == 0
     :toned => load > 0
     :contour => load > 1
-    :initial => syllable == area.first
-    :noninitial => syllable != area.first
-    :final => syllable == area.last
-    :nonfinal => syllable != area.last
-    :penultimate => syllable + 1 == area.last
+    :initial => syllable == frame.first
+    :noninitial => syllable != frame.first
+    :final => syllable == frame.last
+    :nonfinal => syllable != frame.last
+    :penultimate => syllable + 1 == frame.last
   })
 }
 

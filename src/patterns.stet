@@ -6,8 +6,9 @@ import ./word { Syllable, Word }
 
 pub type ToneState = floating | linked | shared | initial | final
 
-// A tone has to be in all of the states, and have one of the labels, if there are any.
-pub data ToneKind { states: List<ToneState> = [], labels: List<Text> = [] }
+// A tone has to be in all of the states, and have one of the labels, if there are any. With a
+// `domain`, it has to belong to one of that name, which is then where its edges count.
+pub data ToneKind { states: List<ToneState> = [], labels: List<Text> = [], domain: Text? = none }
 
 // The next tone on one side. An adjacent one is also linked to the same syllable or the next.
 pub data Neighbor { side: Side, kind: ToneKind, is_adjacent: Bool }
@@ -19,6 +20,7 @@ pub data TonePattern { kind: ToneKind, neighbors: List<Neighbor> = [], only: Sid
 
 // These say what README.md means by a pattern. They go by the links themselves, and share no helper
 // with the code that finds the tones.
+// Edges are those of the tone's domain that's named `frame`.
 spec fn ToneState.describes(
   self,
   tiers: Tiers,
@@ -44,7 +46,10 @@ spec fn ToneState.describes(
 spec fn ToneKind.describes(self, tiers: Tiers, word: Word, within: Text?, tone: Size) -> Bool {
   (@labels.is_empty() or (word.tone_labels.get(tone) is some(label) and @labels.has(label)))
     and word.domains.joins(within, tone, tone)
-    and every state in @states { state.describes(tiers, word.domains, within, tone) }
+    and word.domains.joins(@domain, tone, tone)
+    and every state in @states {
+      state.describes(tiers, word.domains, @domain else within, tone)
+    }
 }
 
 spec fn comes_next(tiers: Tiers, left: Size, right: Size) -> Bool {
@@ -139,13 +144,16 @@ fn ToneKind.matches(self, tiers: Tiers, word: Word, within: Text?, at: Size) -> 
 
   tone = tiers.tones[at]
   if not @labels.is_empty() and not @labels.has(word.tone_labels[tone]) { return false }
-  if not word.domains.has_tone(within, tone) { return false }
+  if not (word.domains.has_tone(within, tone) and word.domains.has_tone(@domain, tone)) {
+    return false
+  }
+
   @states.all(state => match state {
     :floating => tiers.edge(tone, :left) is none
     :linked => tiers.edge(tone, :left) is not none
     :shared => tiers.edge(tone, :left) != tiers.edge(tone, :right)
-    :initial => word.domains.is_at_edge(within, tiers.tones, at, :left)
-    :final => word.domains.is_at_edge(within, tiers.tones, at, :right)
+    :initial => word.domains.is_at_edge(@domain else within, tiers.tones, at, :left)
+    :final => word.domains.is_at_edge(@domain else within, tiers.tones, at, :right)
   })
 }
 
@@ -202,8 +210,9 @@ pub type SyllableTest =
   | has_any(List<Text>)
   | has_none(List<Text>)
 
-// A syllable has to pass every test.
-pub data SyllablePattern { tests: List<SyllableTest> = [] }
+// A syllable has to pass every test. With a `domain`, it has to be in one of that name, which is
+// then where its edges and its position count.
+pub data SyllablePattern { tests: List<SyllableTest> = [], domain: Text? = none }
 
 spec fn is_toned(tiers: Tiers, syllable: Int) -> Bool {
   any link in tiers.links { link.syllable == syllable }
@@ -249,20 +258,21 @@ pub spec fn SyllablePattern.accepts(
   at: Int,
 ) -> Bool {
   syllable = word.syllables.get(at) else return false
-  if within is none {
+  frame = @domain else within
+  if frame is none {
     every test in @tests {
       test.describes(tiers, syllable, at, 0, tiers.syllable_count - 1)
     }
   } else {
     any domain in word.domains.all {
-      domain.name == within and domain.span.covers(at) and every test in @tests {
+      domain.name == frame and domain.span.covers(at) and every test in @tests {
         test.describes(tiers, syllable, at, domain.span.first, domain.span.last)
       }
     }
   }
 }
 
-// Returns whether each syllable matches.
+// Returns whether each syllable matches. It's for the rule to keep each tone to its own domain.
 pub fn SyllablePattern.find(self, tiers: Tiers, word: Word, within: Text?) -> List<Bool> {
   require word.syllables.size == tiers.syllable_count
   claim result.size == word.syllables.size
@@ -288,7 +298,7 @@ pub fn SyllablePattern.find(self, tiers: Tiers, word: Word, within: Text?) -> Li
   }
 
   var found = List.filled(word.syllables.size, false)
-  for span in word.domains.spans(within, word.syllables.size) {
+  for span in word.domains.spans(@domain else within, word.syllables.size) {
     for at in span.first..span.last + 1 {
       if @passes(word.syllables[at], at - span.first, span.last - at, tone_counts[at]) {
         found[at] = true
