@@ -116,6 +116,9 @@ standard error, in the order that the lists are written. The sheet and the exit 
 
 The first two give each missing name once, and the last is for a list whose tones are all missing.
 A warning can be harmless: examples/downstep.tiers gets one, since none of its words has b or d.
+After a rule's other warnings comes one for each domain that it names and no word has.
+
+    tiers: warning: the rule 'Melody' needs the domain stem, which no word has
 
 ## What's proved, and what's tested
 Proved, for every word and rule that the program finishes. The proofs start from the words and rules

@@ -1,4 +1,6 @@
-import ./model { Label, Model, Qualifier, RuleSample, Sound, ToneSample, WordSample }
+import ./model {
+  Label, Model, PhraseSample, Qualifier, RuleSample, Scopes, Sound, ToneSample, WordSample,
+}
 import ./tiers { Link }
 
 // Returns the line number and the message with which the source is refused.
@@ -196,6 +198,31 @@ test "the warnings match the plain model's" (
   rules: List<RuleSample>,
 ) {
   check_warnings(first, others, rules)
+}
+
+test "the warnings about domains match the plain model's" (
+  first: WordSample,
+  phrase: PhraseSample,
+  samples: List<(RuleSample, Scopes)>,
+) {
+  words = [Model.of(first), Model.of_phrase(phrase)]
+  rules = samples.map(((rule, scopes)) => rule.scoped(scopes))
+  expect parse(words[0].source(rules) + words[1].source([])).warnings()
+    == rules.flat_map(rule => rule.warnings(words))
+}
+
+test "each missing domain gets one warning, in written order, after its rule's others" {
+  first = "rule A: link H of e after X of d before H of stem to syllables of H with z within e"
+  expect parse("{with_domains("H:1", "stem:1")}{first}\nrule B: delete stem within d").warnings()
+    == [
+      "the rule 'A' needs the tone X, which no word has",
+      "the rule 'A' names sounds that no word has: z",
+      "the rule 'A' needs the domain e, which no word has",
+      "the rule 'A' needs the domain d, which no word has",
+      "the rule 'A' needs the domain H, which no word has",
+      "the rule 'B' needs the tone stem, which no word has",
+      "the rule 'B' needs the domain d, which no word has",
+    ]
 }
 
 fn small_word(sound: Sound, labels: [Label]) -> WordSample {

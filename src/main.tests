@@ -175,3 +175,31 @@ test "--text is printed, saved, warned about and refused as a sheet is" with sce
     expect run_command("in --text -o nowhere/out.txt").exit_code == 3
   })
 }
+
+test "a rule within a domain that no word has does nothing, and gets a warning" with scenarios {
+  with_tool(() => {
+    word = "word kulamatoni\nsounds k u . l a . m a . t o . n i\ntones H:1,2,4 L H:5\n"
+    expect run_command("--text", input: "rule Erasure: delete H within stem\n{word}")
+      == CommandResult {
+        stdout: "kulamatoni\tH:1-2,4 L H:5\n",
+        stderr: "tiers: warning: the rule 'Erasure' needs the domain stem, which no word has\n",
+      }
+  })
+}
+
+test "a missing home, or an overlap, exits with 1 and is reported with its line" with scenarios {
+  (lines, message) = each(
+    (
+      "tones H:1 L H:4\ndomains word:1-2 word:3-4",
+      "line 3: tone 2 (L) floats in a word with domains, so it needs a home, as in L:(1)",
+    ),
+    (
+      "tones H:1\ndomains word:1-3 word:3-4",
+      "line 4: the domain word:3-4 overlaps another of that name",
+    ),
+  )
+  with_tool(() => {
+    expect run_command("--text", input: "word w\nsounds k u . l a . m a . t o\n{lines}\n")
+      == CommandResult { exit_code: 1, stderr: "tiers: {message}\n" }
+  })
+}

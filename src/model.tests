@@ -416,15 +416,20 @@ pub fn RuleSample.warnings(self, words: [Model]) -> List<Text> {
     )
   }
 
-  // Its wording has no syllables.
-  if @verb is :delete { return lines }
-
+  // A deletion's wording has no syllables.
+  has_syllables = @verb is not :delete
   for sounds in [clauses.having, clauses.lacking] {
     names = sounds.map(sound => copy sound.name)
     missing = absent(names, name => words.any(word => word.sounds().words().has(name)))
-    if not missing.is_empty() {
+    if has_syllables and not missing.is_empty() {
       lines.push("the rule 'R' names sounds that no word has: {missing.join(", ")}")
     }
+  }
+
+  domains =
+    @wording().words().filter(word => Name.from_name(word) is not none).map(word => copy word)
+  for name in absent(domains, name => words.any(word => word.runs(Name.from_name(name)).size > 0)) {
+    lines.push("the rule 'R' needs the domain {name}, which no word has")
   }
 
   lines
