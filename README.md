@@ -50,6 +50,8 @@ floating, the one in parentheses. It belongs to the domains that hold its home, 
 go later. In a word with domains, every floating tone has to give its home. Homes never run backward
 along the tier.
 
+Every panel draws each domain as a labelled bracket under its sounds, with a row for each name.
+
 ## Rules
 Every rule applies once to every word, in the order that they're written. Brackets mark what's
 optional, and a rule that names no syllables accepts any.

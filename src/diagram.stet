@@ -1,15 +1,18 @@
-// Draws the three tiers of a panel. The origin is at the top, above the first syllable.
+// Draws the three tiers of a panel, and its domains. The origin is at the top, above the first
+// syllable.
 import markup
 import ./ink { Point }
 import ./layout { Layout, circle_radius }
 import ./panel { Panel }
 import ./word { Word }
 
-// The heights of the tiers' centers.
-pub data Levels { tones: Int, syllables: Int, sounds: Int, bottom: Int }
+const bracket_row_height = 28
+
+// The heights of the tiers' centers. `brackets` has the top of the row for each domain's name.
+pub data Levels { tones: Int, syllables: Int, sounds: Int, brackets: Map<Text, Int>, bottom: Int }
 
 // A tone that's shared widely has long, flat lines. The tiers move apart to keep those distinct.
-pub fn Levels.of(layout: Layout, panels: [Panel]) -> Levels {
+pub fn Levels.of(word: Word, layout: Layout, panels: [Panel]) -> Levels {
   var widest = 0
   for at, panel in panels {
     centers = centers_by_tone(panel, layout.tone_centers[at])
@@ -20,7 +23,14 @@ pub fn Levels.of(layout: Layout, panels: [Panel]) -> Levels {
 
   tones = circle_radius + 1
   syllables = tones + (30 + widest / 3).clamp(68, 160)
-  Levels { tones, syllables, sounds: syllables + 48, bottom: syllables + 62 }
+  var brackets = Map<Text, Int>(), bottom = syllables + 62
+  for domain in word.domains.all {
+    if brackets.has(domain.name) { continue }
+    brackets[domain.name] = bottom
+    bottom += bracket_row_height
+  }
+
+  Levels { tones, syllables, sounds: syllables + 48, brackets, bottom }
 }
 
 pub fn draw(word: Word, panel: Panel, tone_centers: [Int], layout: Layout, levels: Levels) -> Html {
@@ -47,6 +57,11 @@ pub fn draw(word: Word, panel: Panel, tone_centers: [Int], layout: Layout, level
       marks.push(ink.line(from, Point { x: sound_x, y: levels.sounds - 13 }, :kept))
       marks.push(ink.item("sound", Point { x: sound_x, y: levels.sounds }, syllable.sounds[sound]))
     }
+  }
+
+  for domain in word.domains.all {
+    (left, right) = layout.bracket(domain.span)
+    marks.push(ink.bracket(left, right, levels.brackets[domain.name], domain.name))
   }
 
   Html.join(marks)

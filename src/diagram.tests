@@ -5,7 +5,7 @@ fn drawn(from: Str, to: Str) -> Text {
   after = word_of("b a . b a", to).start
   panels = [panel_between(before.start, after)]
   layout = Layout.of(before, panels)
-  draw(before, panels[0], layout.tone_centers[0], layout, Levels.of(layout, panels)).xml()
+  draw(before, panels[0], layout.tone_centers[0], layout, Levels.of(before, layout, panels)).xml()
 }
 
 test "a new link is dashed, and nothing else is marked" {

@@ -3,7 +3,7 @@
 import ./tiers { Side }
 
 // A run of syllables, counted from 0.
-pub data Span { first: Size, last: Size }
+pub data Span { first: Size, last: Size } where first <= last
 
 pub data Domain { name: Text, span: Span }
 

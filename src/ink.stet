@@ -1,7 +1,7 @@
 // The marks that a figure is made of. They're styled by attributes and not by CSS, which several of
 // the programs that put an SVG in a paper ignore.
 import markup
-import ./layout { circle_radius, font_size, label_radius }
+import ./layout { circle_radius, domain_font_size, font_size, label_radius }
 import ./panel { LineMark, ToneMark }
 
 pub data Point { x: Int, y: Int }
@@ -58,6 +58,16 @@ pub fn tone(center: Point, label: Str, mark: ToneMark) -> Html {
 pub fn item(tier: Str, center: Point, label: Str) -> Html {
   """
     <text class="{tier}" x="{center.x}" y="{center.y + font_size / 3}" font-size="{font_size}" text-anchor="middle">{label}</text>
+
+    """
+}
+
+// Draws a bracket that opens upward, with a domain's name under it.
+pub fn bracket(left: Int, right: Int, top: Int, name: Str) -> Html {
+  bottom = top + 6
+  """
+    <polyline class="bracket" points="{left},{top} {left},{bottom} {right},{bottom} {right},{top}" fill="none" stroke="#666"/>
+    <text class="domain" x="{(left + right) / 2}" y="{bottom + domain_font_size + 1}" font-size="{domain_font_size}" text-anchor="middle" fill="#666">{name}</text>
 
     """
 }

@@ -2,14 +2,17 @@
 // so that nothing moves from one to the next but the tones.
 //
 // Positions are in pixels from the center of the first syllable.
+import ./domains { Domain, Span }
 import ./measure { text_width }
 import ./panel { Panel }
 import ./spacing { Spacing, ToneRow, are_apart }
 import ./word { Word }
 
 pub const font_size = 18
+pub const domain_font_size = 13
 pub const circle_radius = 13
 const gap_between_syllables = 14
+const bracket_inset = 3  // This is half the gap between two brackets that follow each other.
 
 pub type Layout {
   spacing: Spacing,
@@ -39,6 +42,31 @@ spec fn Layout.has_room_for(self, sound_count: Int) -> Bool {
   sound_count * @half_sound < @spacing.half_pitch
 }
 
+spec fn bracket_width(span: Span, half_pitch: Int) -> Int {
+  2 * (span.last - span.first + 1) * half_pitch - 2 * bracket_inset
+}
+
+spec fn fits_bracket(domain: Domain, half_pitch: Int) -> Bool {
+  text_width(domain.name, domain_font_size) < bracket_width(domain.span, half_pitch)
+}
+
+// Returns how close the syllables can be while each domain's name is narrower than its bracket.
+fn half_pitch_for_names(domains: [Domain]) -> Int {
+  claim every half_pitch: Int {
+    if half_pitch >= result {
+      every domain in domains { fits_bracket(domain, half_pitch) }
+    }
+  }
+
+  var least = 0
+  for domain in domains {
+    needed = text_width(domain.name, domain_font_size) / 2 + 1 + bracket_inset
+    least = max(least, needed.ceil_div(domain.span.last - domain.span.first + 1))
+  }
+
+  least
+}
+
 pub fn Layout.of(word: Word, panels: [Panel]) -> Layout {
   claim result.tone_centers.size == panels.size
   claim every at, centers in result.tone_centers {
@@ -56,6 +84,8 @@ pub fn Layout.of(word: Word, panels: [Panel]) -> Layout {
     result.has_room_for(syllable.sounds.size)
       and are_narrower(syllable.sounds, 2 * result.half_sound)
   }
+
+  claim every domain in word.domains.all { fits_bracket(domain, result.spacing.half_pitch) }
 
   var tone_radius = circle_radius, half_sound = 9, most_sounds = 1
   for label in word.tone_labels { tone_radius = max(tone_radius, label_radius(label)) }
@@ -77,6 +107,7 @@ pub fn Layout.of(word: Word, panels: [Panel]) -> Layout {
   half_slot = tone_radius + 2
   rows = panels.map(ToneRow.of)
   var half_pitch = max(half_slot, most_sounds * half_sound + gap_between_syllables / 2)
+  half_pitch = max(half_pitch, half_pitch_for_names(word.domains.all))
   for at, row in rows {
     invariant every wider: Int {
       every done in 0..at {
@@ -116,6 +147,18 @@ pub fn Layout.sound_centers(self, syllable: Size, sound_count: Size) -> List<Int
 
   first = @syllable_center(syllable) - (sound_count - 1) * @half_sound
   List.filled_by(sound_count, at => first + 2 * at * @half_sound)
+}
+
+// Returns the left and right ends of the bracket under some syllables.
+pub fn Layout.bracket(self, span: Span) -> (Int, Int) {
+  claim result.1 - result.0 == bracket_width(span, @spacing.half_pitch)
+
+  // It stops short of halfway to the next syllable on each side, so it can't meet another's.
+  claim (2 * span.first - 1) * @spacing.half_pitch < result.0
+    and result.1 < (2 * span.last + 1) * @spacing.half_pitch
+
+  reach = @spacing.half_pitch - bracket_inset
+  (@syllable_center(span.first) - reach, @syllable_center(span.last) + reach)
 }
 
 // Returns the left and right edges of all that's drawn, in any panel.

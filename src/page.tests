@@ -1,6 +1,6 @@
 // Checks where the panels and the writing stand on a finished sheet.
 import ./analysis
-import ./model { Model, RuleSample, WordSample }
+import ./model { Model, PhraseSample, RuleSample, Scopes, WordSample }
 import ./picture { check_panels, marks_of }
 import ./sheet
 import ./svg { Area, Frame, Page }
@@ -108,6 +108,18 @@ test "each word's panels stand in order under its name, with room for everything
   }
 }
 
+test "a word with domains has their brackets in every panel, with room for everything" (
+  phrase: PhraseSample,
+  samples: List<(RuleSample, Scopes)>,
+) {
+  model = Model.of_phrase(phrase)
+  rules = samples.first_items(6).map(((rule, scopes)) => rule.scoped(scopes))
+  page = svg.read(sheet.draw(analysis.parse(model.source(rules)), none))
+  check_room(page)
+  check_panels(page.frames, model, rules)
+  _ = read_rows(page, page.frames)
+}
+
 const mende: Str = embed "../examples/mende.tiers"
 const downstep: Str = embed "../examples/downstep.tiers"
 
@@ -121,6 +133,10 @@ const crowded = """
   word wide
   sounds s t r a ŋ k θ s . a . WWWWWWWW
   tones H*+L:1 !H*+LH%:1-3 L+H* 媽媽
+  word bracketed
+  sounds a . a . a
+  tones L:(1) H:(1) L:(1) H:1 L:(1) L:(3) H:(3)
+  domains WWWWWWWWWWWW:1 a:1-3 WWWWWWWWWWWW:2 媽媽媽媽:3 媽媽媽媽:1-2
   """
 
 test "the examples and some crowded words have room for everything" {

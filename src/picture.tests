@@ -162,6 +162,45 @@ fn Picture.check_no_strays(self) {
   expect @sound_lines.size == @sounds.size
 }
 
+// Reads each bracket as its label and the sounds that it's under, which are counted from 0.
+fn Picture.domains(self) -> List<(Text, List<Int>)> {
+  brackets = marks_of(@frame, "bracket")
+  labels = marks_of(@frame, "domain")
+  expect labels.size == brackets.size
+  areas = (@sounds + brackets + labels).map(mark => mark.area)
+  for at in @sounds.size..areas.size {
+    expect not areas[..at].any(other => other.overlaps(areas[at]))
+  }
+
+  var domains = List<(Text, List<Int>)>(), rows = Map<Text, Int>()
+  for bracket in brackets {
+    expect @sounds[0].area.bottom < bracket.area.top
+    label = labels.first_where(label => {
+      is_across(bracket, label) and 0 < label.area.top - bracket.area.bottom <= 4
+    }) else panic("a bracket has no label")
+
+    expect rows.get_or_insert(label.text, bracket.area.top) == bracket.area.top
+    above = List.filled_by(@sounds.size, at => at).filter(at => is_across(bracket, @sounds[at]))
+    domains.push((label.text, above))
+  }
+
+  expect Set.of(rows.values()).size == rows.size and rows.values().is_sorted()
+  domains
+}
+
+// Whether a bracket reaches from one side of a mark to the other.
+pub fn is_across(bracket: Mark, mark: Mark) -> Bool {
+  bracket.area.left <= mark.area.left and mark.area.right <= bracket.area.right
+}
+
+fn domains_by_sounds(model: Model) -> List<(Text, List<Int>)> {
+  model.domains.map(((name, run)) => {
+    start = model.syllables[..run.first].sum(sounds => sounds.size)
+    end = model.syllables[..run.last + 1].sum(sounds => sounds.size)
+    (copy name.name, List.filled_by(end - start, at => start + at))
+  })
+}
+
 // Returns where the syllables and the sounds stand in their panel.
 fn Picture.footing(self) -> List<(Int, Int)> {
   (@syllables + @sounds).map(
@@ -175,6 +214,7 @@ pub fn check_panels(frames: [Frame], model: Model, rules: [RuleSample]) {
   for panel in panels {
     expect panel.written_sounds() == model.sounds()
     expect panel.syllables.all(syllable => syllable.text == "σ")
+    expect panel.domains() == domains_by_sounds(model)
     panel.check_order()
     panel.check_centering()
     panel.check_no_strays()

@@ -59,7 +59,7 @@ fn Sheet.add_heading(edit self, text: Str, style: Style) {
 fn Sheet.add_word(edit self, word: Word, steps: [Step], columns: Columns?) {
   panels = steps.map(step => step.panel)
   layout = Layout.of(word, panels)
-  levels = Levels.of(layout, panels)
+  levels = Levels.of(word, layout, panels)
   (left, right) = layout.extent(word.syllables.size)
 
   room = max(right - left, least_panel_width - 2 * padding)

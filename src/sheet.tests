@@ -38,6 +38,11 @@ test "nothing that the researcher writes can become markup, or break the file as
   expect svg.count("&lt;b&gt;&amp;\u{fffd}") == 9
 }
 
+test "a domain's name can't become markup either" {
+  svg = draw(analysis.parse("word w\nsounds a\ntones\ndomains <b>&\u{1}:1"), none)
+  expect not svg.contains("<b>") and svg.count("&lt;b&gt;&amp;\u{fffd}") == 2
+}
+
 // Its tones and sounds are spelled like the words that were added for domains.
 const lookalikes = """
   rule A: link of, within to syllables with of without within

@@ -4,7 +4,8 @@ import ./measure { text_width }
 pub data Spot { x: Int, y: Int }
 pub data Area { left: Int, top: Int, right: Int, bottom: Int }
 
-// A line runs from `start` to `end`. For any other mark, they're both its center.
+// A line runs from `start` to `end`, which are a bracket's corners. For any other mark, they're
+// both its center.
 pub data Mark {
   class: Text,
   area: Area,
@@ -76,6 +77,22 @@ fn is_dashed(element: Str) -> Bool {
   pattern.words().all(length => length.to_float() is some(pixels) and 1.0 <= pixels <= 10.0)
 }
 
+// A bracket goes down, across and up again.
+fn read_bracket(element: Str, origin: Spot, class: Str) -> Mark {
+  points = (value(element, "points") else "").replace(",", " ")
+  [x1, y1, x2, y2, x3, y3, x4, y4] =
+    points.words().filter_map(word => word.to_int()) else panic("can't follow {element}")
+  expect x1 == x2 and x2 < x3 and x3 == x4 and y1 == y4 and y4 < y3 and y3 == y2
+  expect value(element, "fill") == "none"
+  (start, end) = (origin.plus(x1, y1), origin.plus(x3, y3))
+  Mark {
+    class,
+    area: Area { left: start.x, top: start.y, right: end.x, bottom: end.y },
+    start,
+    end,
+  }
+}
+
 fn read_stroke(element: Str, origin: Spot, class: Str) -> Mark {
   // A mark with no color wouldn't be seen.
   expect value(element, "stroke") is some(color) and color.starts_with("#") and color != "#fff"
@@ -93,6 +110,7 @@ fn read_stroke(element: Str, origin: Spot, class: Str) -> Mark {
     return Mark { class, area, start, end, is_dashed: is_dashed(element) }
   }
 
+  if element.starts_with("<polyline") { return read_bracket(element, origin, class) }
   if element.starts_with("<path") {
     expect value(element, "d") == "M-5 -5L5 5M-5 5L5 -5"
     degrees = element.cut_text("rotate(").1?.cut(')').0.to_int() else panic("no angle in {element}")
