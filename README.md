@@ -50,7 +50,9 @@ floating, the one in parentheses. It belongs to the domains that hold its home, 
 go later. In a word with domains, every floating tone has to give its home. Homes never run backward
 along the tier.
 
-Every panel draws each domain as a labelled bracket under its sounds, with a row for each name.
+Every panel draws each domain as a labelled bracket under its sounds, with a row for each name. In a
+word with domains, floating tones stand as near their homes as order and spacing allow.
+examples/phrases.tiers shows both.
 
 ## Rules
 Every rule applies once to every word, in the order that they're written. Brackets mark what's

@@ -3,6 +3,7 @@
 //
 // Positions are in pixels from the center of the first syllable.
 import ./domains { Domain, Span }
+import ./homing { is_as_near_as_can_be }
 import ./measure { text_width }
 import ./panel { Panel }
 import ./spacing { Spacing, ToneRow, are_apart }
@@ -30,6 +31,16 @@ spec fn are_centered(centers: [Int], panel: Panel, half_pitch: Int) -> Bool {
   centers.size == panel.tones.size and every at, tone in panel.tones {
     every first: Size, last: Size {
       if panel.shares(tone.number, first, last) { centers[at] == (first + last) * half_pitch }
+    }
+  }
+}
+
+// Whether each tone that has no lines stands as near its home as its neighbors let it.
+spec fn are_near_homes(centers: [Int], panel: Panel, word: Word, spacing: Spacing) -> Bool {
+  every at, tone in panel.tones {
+    if (every link, _ in panel.lines { link.tone != tone.number })
+        and word.domains.homes.get(tone.number) is some(some(home)) {
+      is_as_near_as_can_be(centers, at, 2 * home * spacing.half_pitch, 2 * spacing.half_slot)
     }
   }
 }
@@ -73,6 +84,10 @@ pub fn Layout.of(word: Word, panels: [Panel]) -> Layout {
     are_centered(centers, panels[at], result.spacing.half_pitch)
   }
 
+  claim every at, centers in result.tone_centers {
+    word.domains.all.is_empty() or are_near_homes(centers, panels[at], word, result.spacing)
+  }
+
   // Tones stand in order, and not even their circles touch.
   claim every centers in result.tone_centers { are_apart(centers, 2 * result.tone_radius + 1) }
   claim circle_radius <= result.tone_radius
@@ -108,6 +123,11 @@ pub fn Layout.of(word: Word, panels: [Panel]) -> Layout {
   rows = panels.map(ToneRow.of)
   var half_pitch = max(half_slot, most_sounds * half_sound + gap_between_syllables / 2)
   half_pitch = max(half_pitch, half_pitch_for_names(word.domains.all))
+  homes = panels.map(panel => homing.homes_to_seek(panel, word.domains))
+  for sought in homes {
+    half_pitch = max(half_pitch, homing.least_half_pitch(sought, half_slot))
+  }
+
   for at, row in rows {
     invariant every wider: Int {
       every done in 0..at {
@@ -119,7 +139,10 @@ pub fn Layout.of(word: Word, panels: [Panel]) -> Layout {
   }
 
   spacing = Spacing { half_pitch, half_slot }
-  tone_centers = rows.map(row => row.place(word.syllables.size, spacing))
+  tone_centers = List.filled_by(rows.size, at => {
+    homing.settle(rows[at].place(word.syllables.size, spacing), homes[at], spacing)
+  })
+
   Layout { spacing, half_sound, tone_radius, tone_centers }
 }
 

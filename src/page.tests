@@ -1,7 +1,7 @@
 // Checks where the panels and the writing stand on a finished sheet.
 import ./analysis
 import ./model { Model, PhraseSample, RuleSample, Scopes, WordSample }
-import ./picture { check_panels, marks_of }
+import ./picture { check_panels, is_across, marks_of }
 import ./sheet
 import ./svg { Area, Frame, Page }
 
@@ -122,6 +122,7 @@ test "a word with domains has their brackets in every panel, with room for every
 
 const mende: Str = embed "../examples/mende.tiers"
 const downstep: Str = embed "../examples/downstep.tiers"
+const phrases: Str = embed "../examples/phrases.tiers"
 
 // These have tones that hang far over the word's edges, and labels much wider than usual.
 const crowded = """
@@ -141,7 +142,23 @@ const crowded = """
 
 test "the examples and some crowded words have room for everything" {
   columns: Int? = each(none, 1, 2, 100)
-  check_room(svg.read(sheet.draw(analysis.parse(each(mende, downstep, crowded)), columns)))
+  check_room(svg.read(sheet.draw(analysis.parse(each(mende, downstep, phrases, crowded)), columns)))
+}
+
+test "each Mende noun has its bracket, and starts with its melody over that" {
+  frames = svg.read(sheet.draw(analysis.parse(phrases), none)).frames[..5]
+  for frame in frames {
+    expect marks_of(frame, "domain").map(label => label.text) == ["noun", "noun"]
+  }
+
+  melodies = marks_of(frames[0], "bracket").map(bracket => {
+    marks_of(frames[0], "tone")
+      .filter(tone => is_across(bracket, tone))
+      .map(tone => tone.text)
+      .join(" ")
+  })
+
+  expect melodies == ["L H L", "H L"]
 }
 
 test "the key names each kind of mark, just after a sample of it" {

@@ -1,5 +1,6 @@
 // Reads panels back from the finished SVG, going only by where its marks stand, as a reader would.
 import ./analysis
+import ./layout { label_radius }
 import ./model { Model, RuleSample, WordSample }
 import ./sheet
 import ./svg { Frame, Mark, Spot }
@@ -154,6 +155,28 @@ fn Picture.check_centering(self) {
   }
 }
 
+// A tone with no lines is over its home, or else it's just a `slot` from the next tone on the way.
+fn Picture.check_homes(self, homes: [Int], slot: Int) {
+  expect homes.size == @tones.size
+  for at, tone in @tones {
+    if @tone_lines.any(line => line.upper == at) { continue }
+    way = (@syllables[homes[at]].start.x - tone.start.x).sign()
+    if way != 0 {
+      expect @tones.get(at + way)?.start.x == tone.start.x + way * slot
+    }
+  }
+}
+
+// Each panel shows the tones that the rules before its own have left.
+fn check_homes(panels: [Picture], model: Model, rules: [RuleSample]) {
+  radius = model.tones.map(tone => label_radius(tone.label.name)).max() else return
+  var current = copy model
+  for at, panel in panels {
+    if at >= 2 { _ = current.apply(rules[at - 2]) }
+    panel.check_homes(current.tones.map(tone => tone.home), 2 * radius + 4)
+  }
+}
+
 // No ring, strike or cross is left over, once the panel has been read.
 fn Picture.check_no_strays(self) {
   expect marks_of(@frame, "floating").size == @written().count("(")
@@ -211,6 +234,7 @@ fn Picture.footing(self) -> List<(Int, Int)> {
 pub fn check_panels(frames: [Frame], model: Model, rules: [RuleSample]) {
   panels = frames.map(Picture.of)
   expect panels.map(panel => panel.written()) == model.panels(rules)
+  if not model.domains.is_empty() { check_homes(panels, model, rules) }
   for panel in panels {
     expect panel.written_sounds() == model.sounds()
     expect panel.syllables.all(syllable => syllable.text == "σ")
