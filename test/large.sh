@@ -78,3 +78,31 @@ awk 'BEGIN {
   print ""
 }' | "$PROGRAM" -o sheet.svg
 expect_count deleted 801
+
+# Prints a phrase of $1 Mende nouns, each with two syllables, the melody L H L and a stem of one.
+phrase() {
+  echo 'rule Association: link tones to toneless syllables within noun'
+  echo 'rule Docking: link final tone of noun to final syllable of stem within phrase'
+  echo 'rule Spreading: spread first tone right within noun'
+  echo 'rule Loss: delete H after initial L of noun before adjacent L within noun'
+  awk -v nouns="$1" 'BEGIN {
+    printf "word w\nsounds a"
+    for (i = 1; i < 2 * nouns; i++) printf " . a"
+    printf "\ntones"
+    for (i = 1; i < 2 * nouns; i += 2) printf " L:(%d) H:(%d) L:(%d)", i, i, i
+    printf "\ndomains phrase:1-%d", 2 * nouns
+    for (i = 2 * nouns; i > 0; i -= 2) printf " noun:%d-%d stem:%d", i - 1, i, i
+    print ""
+  }'
+}
+
+# This too takes seconds if time grows with the square, and many minutes if with the cube.
+phrase 2000 > phrase.tiers
+timeout 40 "$PROGRAM" phrase.tiers -o sheet.svg
+expect_count bracket $((6 * 4001))
+timeout 40 "$PROGRAM" phrase.tiers --text -o surface.txt
+awk 'BEGIN {
+  printf "w"
+  for (i = 1; i < 4000; i += 2) printf "%sL:%d-%d L:%d", i == 1 ? "\t" : " ", i, i + 1, i + 1
+  print ""
+}' | cmp - surface.txt
