@@ -109,14 +109,64 @@ pub fn Domains.are_together(self, name: Text?, a: Size, b: Size) -> Bool {
   @span_of(wanted, a) is some(span) and @homes[b] is some(home) and span.has(home)
 }
 
+pub spec fn is_rising(tones: [Size]) -> Bool {
+  every j in 0..tones.size {
+    every i in 0..j { tones[i] < tones[j] }
+  }
+}
+
+// Whether none of these tones is farther to this side, in the tone's own domain of this name.
+pub spec fn Domains.is_outermost(self, name: Text?, tones: [Size], tone: Size, side: Side) -> Bool {
+  every other in tones {
+    if @joins(name, tone, other) {
+      if side == :left { tone <= other } else { other <= tone }
+    }
+  }
+}
+
 // Whether the tone at this place in a row is the last one of its domain on this side. Homes never
 // run backward, so only the next tone has to be looked at.
 pub fn Domains.is_at_edge(self, name: Text?, tones: [Size], at: Size, side: Side) -> Bool {
+  require at < tones.size
+  claim if is_rising(tones) { result == @is_outermost(name, tones, tones[at], side) }
+
   next = tones.get(if side == :left { at - 1 } else { at + 1 }) else return true
   not @are_together(name, tones[at], next)
 }
 
+// Keeps just the leftmost or rightmost of these tones in each domain of this name.
+pub fn Domains.outermost(self, name: Text?, tones: [Size], side: Side) -> List<Size> {
+  proved require is_rising(tones)
+  claim is_rising(result)
+  claim every tone: Size {
+    result.has(tone) == (tones.has(tone) and @is_outermost(name, tones, tone, side))
+  }
+
+  var kept = List<Size>()
+  for at, tone in tones {
+    invariant is_rising(kept)
+    invariant every done: Size {
+      kept.has(done) == (tones[..at].has(done) and @is_outermost(name, tones, done, side))
+    }
+
+    if @is_at_edge(name, tones, at, side) { kept.push(tone) }
+  }
+
+  kept
+}
+
 pub fn Domains.spans(self, name: Text?, syllable_count: Size) -> List<Span> {
+  claim if name is none {
+    result.size == 1 and result[0].first == 0 and result[0].last == syllable_count - 1
+  } else {
+    (every span in result {
+      any domain in @all { domain.name == name and domain.span == span }
+    })
+      and every domain in @all {
+        if domain.name == name { result.has(domain.span) }
+      }
+  }
+
   wanted = name else return [Span { first: 0, last: syllable_count - 1 }]
   @all.filter_map(domain => if domain.name == wanted { domain.span } else { none })
 }

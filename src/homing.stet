@@ -3,7 +3,7 @@
 // `homes` has an entry for each of the panel's tones, which is none for a tone that stays put.
 import ./domains { Domains }
 import ./panel { Panel }
-import ./spacing { Spacing, are_apart }
+import ./spacing { Spacing, add_run, are_apart }
 
 // Whether a tone is at its goal, or else is pressed against the next tone on the way there.
 pub spec fn is_as_near_as_can_be(centers: [Int], at: Int, goal: Int, slot: Int) -> Bool {
@@ -30,15 +30,49 @@ pub fn least_half_pitch(homes: [Size?], half_slot: Int) -> Int {
   most * half_slot
 }
 
-// Returns where each tone that seeks its home would stand if nothing were in the way. Neighbors
-// with one home are centered on it together.
-fn goals_of(homes: [Size?], spacing: Spacing) -> List<Int?> {
-  var goals = List<Int?>()
-  for group in homes.chunks_by(home => home) {
-    for at, home in group {
-      goals.push(home.map(syllable => {
-        2 * syllable * spacing.half_pitch + (2 * at + 1 - group.size) * spacing.half_slot
-      }))
+spec fn is_settled(
+  centers: [Int],
+  at: Int,
+  placed: [Int],
+  homes: [Size?],
+  spacing: Spacing,
+) -> Bool {
+  if homes.get(at) is some(some(home)) {
+    is_as_near_as_can_be(centers, at, 2 * home * spacing.half_pitch, 2 * spacing.half_slot)
+  } else {
+    centers.get(at) == placed.get(at)
+  }
+}
+
+// Returns where the tones stand once those that seek their homes have moved.
+pub fn settle(placed: [Int], homes: [Size?], spacing: Spacing) -> List<Int> {
+  require placed.size == homes.size
+  proved require are_apart(placed, 2 * spacing.half_slot)
+  claim result.size == placed.size and are_apart(result, 2 * spacing.half_slot)
+  claim every at in 0..placed.size { is_settled(result, at, placed, homes, spacing) }
+
+  slide(placed, goals_of(placed, homes, spacing), 2 * spacing.half_slot)
+}
+
+// Returns where each tone would stand if nothing were in the way. Neighbors that seek one home are
+// centered on it together.
+fn goals_of(placed: [Int], homes: [Size?], spacing: Spacing) -> List<Int> {
+  require placed.size == homes.size
+  claim result.size == placed.size
+  claim every at in 0..placed.size { is_settled(result, at, placed, homes, spacing) }
+
+  var goals = List<Int>()
+  while goals.size < homes.size {
+    invariant goals.size <= homes.size
+    invariant every at in 0..goals.size { is_settled(goals, at, placed, homes, spacing) }
+
+    start = goals.size
+    if homes[start] is some(home) {
+      count = homes[start..].find_where(other => other != home) else homes.size - start
+      first = 2 * home * spacing.half_pitch - (count - 1) * spacing.half_slot
+      add_run(edit goals, first, 2 * spacing.half_slot, count)
+    } else {
+      goals.push(placed[start])
     }
   }
 
@@ -46,30 +80,49 @@ fn goals_of(homes: [Size?], spacing: Spacing) -> List<Int?> {
 }
 
 // Slides each tone toward its goal until it meets another. The one that's ahead always goes first.
-pub fn settle(placed: [Int], homes: [Size?], spacing: Spacing) -> List<Int> {
-  require placed.size == homes.size
-  proved require are_apart(placed, 2 * spacing.half_slot)
-  claim result.size == placed.size and are_apart(result, 2 * spacing.half_slot)
-  claim every at, home in homes {
-    if home is some(syllable) {
-      is_as_near_as_can_be(result, at, 2 * syllable * spacing.half_pitch, 2 * spacing.half_slot)
-    } else {
-      result[at] == placed[at]
-    }
+fn slide(placed: [Int], goals: [Int], slot: Int) -> List<Int> {
+  require placed.size == goals.size
+  proved require are_apart(placed, slot)
+  claim result.size == placed.size and are_apart(result, slot)
+  claim every at, goal in goals { is_as_near_as_can_be(result, at, goal, slot) }
+  claim every at, goal in goals {
+    if goal == placed[at] { result[at] == goal }
   }
 
-  slot = 2 * spacing.half_slot
-  goals = goals_of(homes, spacing)
   var centers = copy placed
-  for at in 0..centers.size {
-    if goals[at] is some(goal) and goal < centers[at] {
-      centers[at] = if at == 0 { goal } else { max(goal, centers[at - 1] + slot) }
+  for at in 0..goals.size {
+    invariant centers.size == goals.size and are_apart(centers, slot)
+    invariant every other, goal in goals {
+      if goal == placed[other] { centers[other] == goal }
+    }
+
+    invariant every done in 0..at {
+      centers[done] <= goals[done] or (done > 0 and centers[done - 1] == centers[done] - slot)
+    }
+
+    if goals[at] < centers[at] {
+      centers[at] = if at == 0 { goals[at] } else { max(goals[at], centers[at - 1] + slot) }
     }
   }
 
-  for at in reverse 0..centers.size {
-    if goals[at] is some(goal) and goal > centers[at] {
-      centers[at] = if at + 1 == centers.size { goal } else { min(goal, centers[at + 1] - slot) }
+  for at in reverse 0..goals.size {
+    invariant centers.size == goals.size and are_apart(centers, slot)
+    invariant every other, goal in goals {
+      if goal == placed[other] { centers[other] == goal }
+    }
+
+    invariant every other, goal in goals {
+      centers[other] <= goal or (other > 0 and centers[other - 1] == centers[other] - slot)
+    }
+
+    invariant every done in at..goals.size {
+      centers[done] >= goals[done]
+        or (done + 1 < goals.size and centers[done + 1] == centers[done] + slot)
+    }
+
+    if goals[at] > centers[at] {
+      is_last = at + 1 == goals.size
+      centers[at] = if is_last { goals[at] } else { min(goals[at], centers[at + 1] - slot) }
     }
   }
 

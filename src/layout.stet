@@ -70,7 +70,13 @@ fn half_pitch_for_names(domains: [Domain]) -> Int {
   }
 
   var least = 0
-  for domain in domains {
+  for at, domain in domains {
+    invariant every half_pitch: Int {
+      if half_pitch >= least {
+        every done in domains[..at] { fits_bracket(done, half_pitch) }
+      }
+    }
+
     needed = text_width(domain.name, domain_font_size) / 2 + 1 + bracket_inset
     least = max(least, needed.ceil_div(domain.span.last - domain.span.first + 1))
   }

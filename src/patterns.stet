@@ -1,6 +1,6 @@
 // Finds the tones and the syllables that a rule speaks of. `within` is the name of the domains that
 // the rule applies in, or none if it applies to the whole word.
-import ./domains { Domains }
+import ./domains { Domains, Span }
 import ./tiers { Side, Tiers }
 import ./word { Syllable, Word }
 
@@ -131,12 +131,7 @@ pub fn TonePattern.find(self, tiers: Tiers, word: Word, within: Text?) -> List<S
   }
 
   side = @only else return found
-  var outermost = List<Size>()
-  for at, tone in found {
-    if word.domains.is_at_edge(within, found, at, side) { outermost.push(tone) }
-  }
-
-  outermost
+  word.domains.outermost(within, found, side)
 }
 
 fn ToneKind.matches(self, tiers: Tiers, word: Word, within: Text?, at: Size) -> Bool {
@@ -250,6 +245,11 @@ spec fn SyllableTest.describes(
   }
 }
 
+spec fn SyllablePattern.fits(self, tiers: Tiers, syllable: Syllable, at: Int, span: Span) -> Bool {
+  span.covers(at)
+    and every test in @tests { test.describes(tiers, syllable, at, span.first, span.last) }
+}
+
 pub spec fn SyllablePattern.accepts(
   self,
   tiers: Tiers,
@@ -265,9 +265,7 @@ pub spec fn SyllablePattern.accepts(
     }
   } else {
     any domain in word.domains.all {
-      domain.name == frame and domain.span.covers(at) and every test in @tests {
-        test.describes(tiers, syllable, at, domain.span.first, domain.span.last)
-      }
+      domain.name == frame and @fits(tiers, syllable, at, domain.span)
     }
   }
 }
@@ -298,8 +296,21 @@ pub fn SyllablePattern.find(self, tiers: Tiers, word: Word, within: Text?) -> Li
   }
 
   var found = List.filled(word.syllables.size, false)
-  for span in word.domains.spans(@domain else within, word.syllables.size) {
+  spans = word.domains.spans(@domain else within, word.syllables.size)
+  for index, span in spans {
+    invariant found.size == word.syllables.size
+    invariant every other, is_found in found {
+      is_found == any done in spans[..index] { @fits(tiers, word.syllables[other], other, done) }
+    }
+
+    spec earlier = found
     for at in span.first..span.last + 1 {
+      invariant found.size == word.syllables.size
+      invariant every other, is_found in found {
+        is_found
+          == (earlier[other] or (other < at and @fits(tiers, word.syllables[other], other, span)))
+      }
+
       if @passes(word.syllables[at], at - span.first, span.last - at, tone_counts[at]) {
         found[at] = true
       }

@@ -120,6 +120,7 @@ pub fn Rule.apply(self, word: Word, before: Tiers) -> Tiers {
   for at, tone in turns {
     invariant is_confined(@action, picked, before, tiers)
     invariant has_gone_through(self, turns[..at], word, before, tiers)
+    invariant @action is :link(_) or matching == @syllables.find(before, word, @within)
 
     // Linking looks at the syllables again for each tone. That's what pairs tones with toneless
     // syllables one to one.
@@ -127,6 +128,7 @@ pub fn Rule.apply(self, word: Word, before: Tiers) -> Tiers {
     allowed = word.domains.confine(@within, tone, matching)
 
     spec turn = tiers
+    prove allowed == @accepted(tone, word, if @action is :link(_) { turn } else { before })
     match @action {
       :link(from) => moves.link(edit tiers, tone, from, allowed)
       :spread(side, limit) => moves.spread(edit tiers, tone, side, limit else allowed.size, allowed)

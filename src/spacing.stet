@@ -183,7 +183,7 @@ fn floating_step(room: Int, steps: Int, spacing: Spacing) -> Int {
   (room / steps).clamp(2 * spacing.half_slot, 2 * spacing.half_pitch)
 }
 
-fn add_run(edit centers: List<Int>, start: Int, step: Int, count: Int) {
+pub fn add_run(edit centers: List<Int>, start: Int, step: Int, count: Int) {
   require count >= 0
   claim centers.size == old centers.size + count and centers[..old centers.size] == old centers
   claim every at in old centers.size..centers.size {

@@ -56,6 +56,14 @@ proof fn one_more_turn(
   }
 }
 
+// This much is true of any link that spreading makes, whichever syllables its tone was allowed.
+spec fn could_spread_to(tiers: Tiers, link: Link, side: Side) -> Bool {
+  match side {
+    :left => any from in tiers.links { from.tone == link.tone and link.syllable < from.syllable }
+    :right => not tiers.blocks(link.tone, link.syllable)
+  }
+}
+
 // A tone that spread earlier only moved away from this one, or up to its first link. So this one
 // spreads just as it would have if it had gone first.
 proof fn spreads_alike(
@@ -68,7 +76,7 @@ proof fn spreads_alike(
 ) {
   require every link in before.links { turn.links.has(link) }
   require every link in turn.links {
-    before.links.has(link) or (link.tone < tone and spreads_to(before, link, side, limit, allowed))
+    before.links.has(link) or (link.tone < tone and could_spread_to(before, link, side))
   }
 
   claim every link: Link {
