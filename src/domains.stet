@@ -144,7 +144,6 @@ pub fn Domains.outermost(self, name: Text?, tones: [Size], side: Side) -> List<S
 
   var kept = List<Size>()
   for at, tone in tones {
-    invariant is_rising(kept)
     invariant every done: Size {
       kept.has(done) == (tones[..at].has(done) and @is_outermost(name, tones, done, side))
     }

@@ -63,7 +63,6 @@ fn goals_of(placed: [Int], homes: [Size?], spacing: Spacing) -> List<Int> {
 
   var goals = List<Int>()
   while goals.size < homes.size {
-    invariant goals.size <= homes.size
     invariant every at in 0..goals.size { is_settled(goals, at, placed, homes, spacing) }
 
     start = goals.size
@@ -92,13 +91,6 @@ fn slide(placed: [Int], goals: [Int], slot: Int) -> List<Int> {
   var centers = copy placed
   for at in 0..goals.size {
     invariant centers.size == goals.size and are_apart(centers, slot)
-    invariant every other, goal in goals {
-      if goal == placed[other] { centers[other] == goal }
-    }
-
-    invariant every done in 0..at {
-      centers[done] <= goals[done] or (done > 0 and centers[done - 1] == centers[done] - slot)
-    }
 
     if goals[at] < centers[at] {
       centers[at] = if at == 0 { goals[at] } else { max(goals[at], centers[at - 1] + slot) }
@@ -106,18 +98,9 @@ fn slide(placed: [Int], goals: [Int], slot: Int) -> List<Int> {
   }
 
   for at in reverse 0..goals.size {
-    invariant centers.size == goals.size and are_apart(centers, slot)
-    invariant every other, goal in goals {
-      if goal == placed[other] { centers[other] == goal }
-    }
-
+    // The first pass left no tone with room to move left, and this one doesn't give it any.
     invariant every other, goal in goals {
       centers[other] <= goal or (other > 0 and centers[other - 1] == centers[other] - slot)
-    }
-
-    invariant every done in at..goals.size {
-      centers[done] >= goals[done]
-        or (done + 1 < goals.size and centers[done + 1] == centers[done] + slot)
     }
 
     if goals[at] > centers[at] {
