@@ -72,7 +72,7 @@ test "each word's panels stand in order under its name, with room for everything
   var source = if title is some(name) { "title {name.text}\n" } else { "" }
   for at, model in models {
     source += model.source(if at == 0 { rules } else { [] })
-      .replace("word w", "word {word_name.text} {at}")
+      .replace("word w\n", "word {word_name.text} {at}\n")
       .replace("rule R", "rule {rule_name.text}")
   }
 
