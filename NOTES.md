@@ -66,6 +66,7 @@
 - A domain that a rule names twice gets one warning.
 - The rows of brackets are in the order that their names first appear on the `domains` line.
 - Floating tones that stand together and share a home are centered on it as a group. A word's
-  syllables move apart until each such group fits over one, and each domain's name under its bracket.
+  syllables move apart until each such group fits over one, and each domain's name under its
+  bracket.
 - `--text` writes a tab or a lone CR in a word's name as a space, so each line has just one tab. It
   ignores `--columns`.

@@ -29,10 +29,10 @@ closes early, as with `| head`, ends it quietly with 141.
       sounds k u . l a . t o
       tones  H:1 L:2 H:3
 
-A word takes those three lines, in that order. Spaces separate sounds, so `mb` or `t͡ʃ` is one sound,
-and dots separate syllables. A tone's label is any text without a space, a comma or a colon. After
-it come the syllables that it starts out linked to, as in `H:2`, `H:1-3` or `H:1,3`. With none, it
-floats.
+A word takes those three lines, in that order. Spaces separate sounds, so `mb` or `t͡ʃ` is one
+sound, and dots separate syllables. A tone's label is any text without a space, a comma or a colon.
+After it come the syllables that it starts out linked to, as in `H:2`, `H:1-3` or `H:1,3`. With
+none, it floats.
 
 ### Domains
 A word may have a fourth line, which marks its words, stems or any other domains:
@@ -83,19 +83,20 @@ optional, and a rule that names no syllables accepts any.
 - After it can come a position, as in `syllable 2`, then `with b,d,g` for syllables that have one of
   those sounds, and then `without b,d,g`.
 
-**`within NAME`** may end any rule, which then applies in every domain of that name, in one panel, as
-though each were the whole word.
+**`within NAME`** may end any rule, which then applies in every domain of that name, in one panel,
+as though each were the whole word.
 - It picks only the domain's tones, and accepts only its syllables. Edges, positions, `first` and
   `last` count inside the domain, and a chain of neighbors runs out at its edge.
 - A link passes an edge if its tone's home and its syllable are on opposite sides. It still can't be
-  crossed, and still counts for `toneless`, `shared`, `adjacent` and the like. Spreading still starts
-  from the outermost link. `detach` spares links to syllables outside, but `delete` takes them with
-  their tone.
+  crossed, and still counts for `toneless`, `shared`, `adjacent` and the like. Spreading still
+  starts from the outermost link. `detach` spares links to syllables outside, but `delete` takes
+  them with their tone.
 
-**`of NAME`** may follow the labels, or the word `tones`, for the picked tone or any neighbor. It may
-also follow `syllables` and any position, ahead of `with`.
+**`of NAME`** may follow the labels, or the word `tones`, for the picked tone or any neighbor. It
+may also follow `syllables` and any position, ahead of `with`.
 - It narrows that description to the tones or syllables of domains with that name. The description's
-  edges and position count inside each such domain, even under `within`, but `first` and `last` don't.
+  edges and position count inside each such domain, even under `within`, but `first` and `last`
+  don't.
 - It doesn't stop a rule from reaching across a boundary.
 
 Some familiar rules:
@@ -130,7 +131,11 @@ as they were read, and stop at the panels and their layout.
 - Links between tones and syllables never cross, and nor do a panel's lines between them, counting
   the crossed-out ones. Tones keep their order.
 - A rule picks exactly the tones, and accepts exactly the syllables, that meet its conditions,
-  with each neighbor in its place along its chain. It changes no other tone.
+  with each neighbor in its place along its chain, and with edges, positions, `first` and `last`
+  counted where `within` and `of` say. It changes no other tone.
+- Domains of one name never overlap, homes never run backward, and in a word with domains every tone
+  has a home. A rule `within` a domain changes only that domain's tones, and only their links to its
+  syllables, unless it deletes them.
 - Each tone that it picks does just what the table above says, in the rule's direction:
   - A spreading tone gains the accepted syllables that it can reach one after another, within its
     limit and with no crossing.
@@ -144,19 +149,29 @@ as they were read, and stop at the panels and their layout.
 - In the layout, tones, syllables and sounds stand in order and apart, with room for the estimated
   width of each tone's and sound's label, and for each tone's ring. A shared tone is midway between
   the first and last syllables that it has lines to, and a syllable is centered over its sounds.
+- In a word with domains, a tone with no lines is over its home, or else it's at the layout's least
+  spacing from the next tone on the way there. A domain's bracket ends short of halfway to the
+  syllables beside it, and is wider than the estimated width of its name.
 
 Only tested:
-- Reading the file. That includes refusing starting links that cross, keeping the rules in their
-  written order, and having `link` pick only floating tones unless it's told otherwise. Generated
-  analyses are typed out, and compared panel by panel with a separate, plain model of the rules.
+- Reading the file. That includes refusing starting links that cross, finding each tone's home,
+  keeping the rules in their written order, and having `link` pick only floating tones unless it's
+  told otherwise. Generated analyses are typed out, and compared panel by panel with a separate,
+  plain model of the rules.
+- That where no link passes a domain's edges, a rule `within` it, with no `of`, does just what it
+  would do to that domain as a word alone. The program is run both ways, and the answers compared.
 - That the SVG shows those panels and that layout, that a tone with one line stands over its
   syllable, that a contour's tones are centered together, and that no lines cross between syllables
   and sounds. The tests read each label and mark back from where it stands, and compare them with
   the model.
+- That each domain's bracket is under just its sounds, in its name's row, and that no bracket or
+  label overlaps another.
+- That `--text` lists the surface panel's tones, and that three analyses with no domains draw the
+  same sheets, byte for byte, as before there were domains.
 - That panels stand in order under their word's name with the right captions, and that no panel or
   writing overlaps another or is cut off by the sheet's edge.
-- That the warnings name just the tones and sounds that no word has. They're compared with the
-  model's.
+- That the warnings name just the tones, sounds and domains that no word has. They're compared with
+  the model's.
 - The command line, that the analysis isn't saved over, and that a failed or interrupted save leaves
   the old sheet or the whole new one.
 
@@ -165,6 +180,7 @@ tests use the program's own estimate. That's compared with one serif font's wide
 and Cyrillic letters, so nothing shows that a label fits in another font or script.
 
 Time grows with the square of a word's length: a word of 16,000 syllables takes about 4 seconds, and
-10,000 ordinary words take under one. A chain multiplies a rule's time by its length: 1,000 adjacent
-neighbors take about 2 seconds on a word of 2,000 tones. The sheet is built in memory, which takes
-about twice its size: 10,000 words with 10 rules make a sheet of 300 MB.
+10,000 ordinary words take under one. Rules within 8,000 domains of that word take about half as
+long again. A chain multiplies a rule's time by its length: 1,000 adjacent neighbors take about 2
+seconds on a word of 2,000 tones. The sheet is built in memory, which takes about twice its size:
+10,000 words with 10 rules make a sheet of 300 MB.

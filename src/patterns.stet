@@ -20,7 +20,8 @@ pub data TonePattern { kind: ToneKind, neighbors: List<Neighbor> = [], only: Sid
 
 // These say what README.md means by a pattern. They go by the links themselves, and share no helper
 // with the code that finds the tones.
-// Edges are those of the tone's domain that's named `frame`.
+
+// Edges are those of the tone's own domain that has the name in `frame`.
 spec fn ToneState.describes(
   self,
   tiers: Tiers,
