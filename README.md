@@ -133,9 +133,8 @@ as they were read, and stop at the panels and their layout.
 - A rule picks exactly the tones, and accepts exactly the syllables, that meet its conditions,
   with each neighbor in its place along its chain, and with edges, positions, `first` and `last`
   counted where `within` and `of` say. It changes no other tone.
-- Domains of one name never overlap, homes never run backward, and in a word with domains every tone
-  has a home. A rule `within` a domain changes only that domain's tones, and only their links to its
-  syllables, unless it deletes them.
+- Domains of one name never overlap, and homes never run backward. A rule `within` a domain changes
+  only that domain's tones, and only their links to its syllables, unless it deletes them.
 - Each tone that it picks does just what the table above says, in the rule's direction:
   - A spreading tone gains the accepted syllables that it can reach one after another, within its
     limit and with no crossing.
@@ -154,10 +153,10 @@ as they were read, and stop at the panels and their layout.
   syllables beside it, and is wider than the estimated width of its name.
 
 Only tested:
-- Reading the file. That includes refusing starting links that cross, finding each tone's home,
-  keeping the rules in their written order, and having `link` pick only floating tones unless it's
-  told otherwise. Generated analyses are typed out, and compared panel by panel with a separate,
-  plain model of the rules.
+- Reading the file. That includes refusing starting links that cross, giving each tone its home and
+  refusing one that lacks it, keeping the rules in their written order, and having `link` pick only
+  floating tones unless it's told otherwise. Generated analyses are typed out, and compared panel by
+  panel with a separate, plain model of the rules.
 - That where no link passes a domain's edges, a rule `within` it, with no `of`, does just what it
   would do to that domain as a word alone. The program is run both ways, and the answers compared.
 - That the SVG shows those panels and that layout, that a tone with one line stands over its
