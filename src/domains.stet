@@ -96,13 +96,14 @@ fn Domains.span_of(self, name: Str, tone: Size) -> Span? {
   @all.first_where(domain => domain.span.has(home) and domain.name == name)?.span
 }
 
-pub fn Domains.has_tone(self, name: Text?, tone: Size) -> Bool {
+pub inline fn Domains.has_tone(self, name: Text?, tone: Size) -> Bool {
   claim result == @joins(name, tone, tone)
 
-  @are_together(name, tone, tone)
+  wanted = name else return true
+  @span_of(wanted, tone) is not none
 }
 
-pub fn Domains.are_together(self, name: Text?, a: Size, b: Size) -> Bool {
+pub inline fn Domains.are_together(self, name: Text?, a: Size, b: Size) -> Bool {
   claim result == @joins(name, a, b)
 
   wanted = name else return true
@@ -126,7 +127,7 @@ pub spec fn Domains.is_outermost(self, name: Text?, tones: [Size], tone: Size, s
 
 // Whether the tone at this place in a row is the last one of its domain on this side. Homes never
 // run backward, so only the next tone has to be looked at.
-pub fn Domains.is_at_edge(self, name: Text?, tones: [Size], at: Size, side: Side) -> Bool {
+pub inline fn Domains.is_at_edge(self, name: Text?, tones: [Size], at: Size, side: Side) -> Bool {
   require at < tones.size
   claim if is_rising(tones) { result == @is_outermost(name, tones, tones[at], side) }
 
