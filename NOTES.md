@@ -1,13 +1,10 @@
 # Notes
 
 ## Open questions about the spec
-1. Should `first` and `last` count inside each domain that `of` names? The ticket says so of
-   `within`, but gives `of` only edges and positions. So `first H of stem` picks one tone in the
-   word, and `first H within stem` one in each stem.
-2. Which line is at fault when a floating tone has no home, in a word with domains? The `tones` line
-   is reported, since that's where the home is missing.
-3. Should a tone go to its home in the very panel that sets it afloat? It stays over its crossed-out
-   lines there, as rule 6 needs for a shared tone, and goes home in the next.
+1. What should the default do with a toneless syllable between two links of one tone, as the second
+   is in `H:1,3`? The ticket gives every toneless syllable a tone, but wherever this one stood, its
+   link would cross one of H's. Splitting H in two would break rule 15. So rule 1 wins: the syllable
+   stays toneless, with no warning, and the word's other syllables get their tones.
 
 ## Rules that must always hold
 1. Links between two tiers never cross, and starting links that cross are refused.
@@ -20,9 +17,10 @@
 7. A rule picks a tone just when every neighbor that it describes stands where the rule says. Each
    `after` is one tone further left than the last, and each `before` one further right.
 8. Every tone, sound or domain that a rule names, and that no word has, is named in a warning, and
-   no other is. Warnings change neither the sheet nor the exit code.
+   no other is. The default's label doesn't count as a tone that a word has. Warnings change neither
+   the sheet nor the exit code.
 9. Domains of one name never overlap. A tone's home never changes, homes never run backward along
-   the tier, and in a word with domains every tone has one.
+   the tier, and in a word with domains every tone has one, except the default's.
 10. A rule `within` a domain changes only that domain's tones, and only their links to its
     syllables, unless it deletes them.
 11. Where no link passes a domain's edges, a rule `within` it, with no `of`, does just what it would
@@ -32,6 +30,15 @@
 13. In a word with domains, floating tones stand as near their homes as order and spacing allow.
 14. An analysis with no domains, homes, `within` or `of` draws the sheet that it drew before those
     were added, even if it has a tone or a sound called `of` or `within`.
+15. The default only adds. Every tone and link that the rules left stays, and no syllable that had a
+    tone gains another.
+16. After the last rule, the default gives each toneless syllable a new tone of its own, unless its
+    link would cross another. No rule sees those tones.
+17. Between the same linked tones, or at the same end of the tier, floating tones come before the
+    default's. But in a word with domains, a new tone goes ahead of those whose homes are to the
+    right of its syllable.
+18. An analysis with no `default` line gives the sheet and the text that it gave before there was
+    one.
 
 ## Other rules that a user would notice
 - A rule picks all of its tones before it changes any, so `delete H after H` leaves one H of three.
@@ -52,6 +59,7 @@
 - A word's syllables are evenly spaced, and they and its sounds stand still from panel to panel.
   Only tones move.
 - A tone is centered over its crossed-out lines too, so it moves only in the panel after it's cut.
+  One that's set afloat goes to its home then too.
 - A deleted tone is struck through in its rule's panel, and isn't in later ones.
 - A floating tone whose label is too long for a circle gets an oval.
 - A line ends with LF or CR LF, and a lone CR is a space. A `#` later in a line is ordinary text.
@@ -61,6 +69,7 @@
   where they could be read as grammar. Whatever follows `of` or `within` is a domain's name.
 - `-o` never saves the sheet over the analysis, whether that's named, redirected or piped in, nor
   over an exact copy of it. A run that fails leaves an old sheet as it was.
+- A floating tone that lacks a home, in a word with domains, is reported on the `tones` line.
 - A word with no domains may give homes. They mustn't run backward, and they change nothing.
 - A rule `within` a name picks its tones in all of those domains before it changes any.
 - A domain that a rule names twice gets one warning.
@@ -70,3 +79,5 @@
   bracket.
 - `--text` writes a tab or a lone CR in a word's name as a space, so each line has just one tab. It
   ignores `--columns`.
+- A default label that's longer than a word's own spaces out all of that word's panels, but only if
+  the word gets such a tone.
