@@ -3,6 +3,7 @@ import sha256
 
 const mende: Str = embed "../examples/mende.tiers"
 const downstep: Str = embed "../examples/downstep.tiers"
+const phrases: Str = embed "../examples/phrases.tiers"
 
 // Counts the panels, dashed links, crosses, circles and struck tones, apart from those in the key.
 fn tally(source: Str) -> List<Int> {
@@ -62,4 +63,20 @@ test "an analysis with no domains draws the sheet that it always did" {
   expect fingerprint(mende) == "7ba04be04e73d7b0"
   expect fingerprint(downstep) == "40a7cda3ac18234e"
   expect fingerprint(lookalikes) == "05b251836fbdbb61"
+}
+
+// It has toneless syllables, and "default" everywhere but at the start of a line.
+const named_default = """
+  rule A: detach default
+  rule B: delete L within default
+  word default
+  sounds default . a . a . a
+  tones default:1 L:(2) H:2,4 L:(4)
+  domains default:1-2
+  """
+
+// These were taken from the program as it was before it had a default tone.
+test "an analysis with no default line draws the sheet that it always did" {
+  expect fingerprint(phrases) == "039b51cc0c51a0b5"
+  expect fingerprint(named_default) == "8b72dca03ce436fa"
 }
