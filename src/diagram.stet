@@ -37,7 +37,7 @@ pub fn draw(word: Word, panel: Panel, tone_centers: [Int], layout: Layout, level
   var marks = List<Html>()
   for at, tone in panel.tones {
     center = Point { x: tone_centers[at], y: levels.tones }
-    marks.push(ink.tone(center, word.tone_labels[tone.number], tone.mark))
+    marks.push(ink.tone(center, tone.label(word.tone_labels), tone.mark))
   }
 
   // Every line starts at one height and ends at another. So lines whose ends are in the same order

@@ -16,7 +16,7 @@ pub spec fn is_as_near_as_can_be(centers: [Int], at: Int, goal: Int, slot: Int) 
 pub fn homes_to_seek(panel: Panel, domains: Domains) -> List<Size?> {
   panel.tones.map(tone => {
     is_free = not domains.all.is_empty() and panel.span(tone.number) is none
-    if is_free { domains.homes[tone.number] } else { none }
+    if is_free and tone.origin is :given(number) { domains.homes[number] } else { none }
   })
 }
 

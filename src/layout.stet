@@ -39,7 +39,8 @@ spec fn are_centered(centers: [Int], panel: Panel, half_pitch: Int) -> Bool {
 spec fn are_near_homes(centers: [Int], panel: Panel, word: Word, spacing: Spacing) -> Bool {
   every at, tone in panel.tones {
     if (every link, _ in panel.lines { link.tone != tone.number })
-        and word.domains.homes.get(tone.number) is some(some(home)) {
+        and tone.origin is :given(number)
+        and word.domains.homes.get(number) is some(some(home)) {
       is_as_near_as_can_be(centers, at, 2 * home * spacing.half_pitch, 2 * spacing.half_slot)
     }
   }
@@ -47,6 +48,29 @@ spec fn are_near_homes(centers: [Int], panel: Panel, word: Word, spacing: Spacin
 
 spec fn are_narrower(labels: [Text], width: Int) -> Bool {
   every label in labels { text_width(label, font_size) < width }
+}
+
+spec fn has_room_for_supplied(panel: Panel, radius: Int) -> Bool {
+  every tone in panel.tones {
+    if tone.origin is :supplied(_, label) { text_width(label, font_size) < 2 * radius }
+  }
+}
+
+// Returns the radius of the longest label that's given in the word, or supplied in a panel.
+fn widest_radius(word: Word, panels: [Panel]) -> Int {
+  claim circle_radius <= result and are_narrower(word.tone_labels, 2 * result)
+  claim every label in word.tone_labels { label_radius(label) <= result }
+  claim every panel in panels { has_room_for_supplied(panel, result) }
+
+  var radius = circle_radius
+  for label in word.tone_labels { radius = max(radius, label_radius(label)) }
+  for panel in panels {
+    for tone in panel.tones {
+      if tone.origin is :supplied(_, label) { radius = max(radius, label_radius(label)) }
+    }
+  }
+
+  radius
 }
 
 spec fn Layout.has_room_for(self, sound_count: Int) -> Bool {
@@ -99,6 +123,7 @@ pub fn Layout.of(word: Word, panels: [Panel]) -> Layout {
   claim circle_radius <= result.tone_radius
     and are_narrower(word.tone_labels, 2 * result.tone_radius)
   claim every label in word.tone_labels { label_radius(label) <= result.tone_radius }
+  claim every panel in panels { has_room_for_supplied(panel, result.tone_radius) }
 
   // Each sound fits in its place, and each syllable has a place for all of its sounds.
   claim every syllable in word.syllables {
@@ -108,9 +133,8 @@ pub fn Layout.of(word: Word, panels: [Panel]) -> Layout {
 
   claim every domain in word.domains.all { fits_bracket(domain, result.spacing.half_pitch) }
 
-  var tone_radius = circle_radius, half_sound = 9, most_sounds = 1
-  for label in word.tone_labels { tone_radius = max(tone_radius, label_radius(label)) }
-
+  tone_radius = widest_radius(word, panels)
+  var half_sound = 9, most_sounds = 1
   for at, syllable in word.syllables {
     invariant every done in word.syllables[..at] {
       done.sounds.size <= most_sounds and are_narrower(done.sounds, 2 * half_sound)

@@ -25,3 +25,18 @@ test "the extent takes in tones that hang over the word's edges" {
   word = word_of("a", "L H:1 L L")
   expect Layout.of(word, [Panel.still(word.start)]).extent(1) == (-45, 75)
 }
+
+test "a supplied tone has room for its label, as one of the word's own would" {
+  own = word_of("a . a", "WWWW:1 H:2")
+  supplied = Panel.still(own.start).with_origins([:supplied(0, "WWWW"), :given(0)])
+  expect Layout.of(word_of("a . a", "H:2"), [supplied]).tone_centers
+    == Layout.of(own, [Panel.still(own.start)]).tone_centers
+}
+
+test "a floating tone seeks its own home, after a supplied tone has taken its number" {
+  var word = word_of("a . a . a", "H:(3)")
+  word.read_domains("w:1")
+  tiers = word_of("a . a . a", "L:1 H").start
+  layout = Layout.of(word, [Panel.still(tiers).with_origins([:supplied(0, "L"), :given(0)])])
+  expect layout.tone_centers[0] == [0, layout.syllable_center(2)]
+}

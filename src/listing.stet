@@ -17,10 +17,11 @@ pub fn write(analysis: Analysis) -> Text {
 
 // Writes the tones as in "H:1-2,4 L H:5".
 fn tones_of(surface: Panel, labels: [Text]) -> Text {
-  var linked = List.filled(labels.size, List<Size>())
+  last = surface.tones.last() else return ""
+  var linked = List.filled(last.number + 1, List<Size>())
   for link, _ in surface.lines { linked[link.tone].push(link.syllable) }
 
-  entries = surface.tones.map(tone => entry(labels[tone.number], linked[tone.number].sorted()))
+  entries = surface.tones.map(tone => entry(tone.label(labels), linked[tone.number].sorted()))
   entries.join(" ")
 }
 

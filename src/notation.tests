@@ -19,7 +19,7 @@ pub fn panel_between(before: Tiers, after: Tiers) -> Panel {
 pub fn written(panel: Panel, labels: [Text]) -> Text {
   var entries = List<Text>()
   for tone in panel.tones {
-    label = labels[tone.number]
+    label = tone.label(labels)
     name = match tone.mark {
       :linked => copy label
       :floating => "({label})"

@@ -4,7 +4,19 @@ import ./tiers { Link, Tiers, cross }
 pub type LineMark = kept | added | removed
 pub type ToneMark = linked | floating | deleted
 
-pub data ShownTone { number: Size, mark: ToneMark }
+// A tone is one of the word's own, by its number there, or one that the default supplied.
+pub type Origin = given(Size) | supplied(syllable: Size, label: Text)
+
+// `number` orders the panel's tones and ties each to its lines. It's the tone's number in the word
+// too, until the default puts new tones among them.
+pub data ShownTone { number: Size, mark: ToneMark, origin: Origin }
+
+pub fn ShownTone.label(self, given_labels: [Text]) -> Str {
+  match @origin {
+    :given(tone) => given_labels[tone]
+    :supplied(_, label) => label
+  }
+}
 
 pub type Panel { pub readonly tones: List<ShownTone>, pub readonly lines: Map<Link, LineMark> }
   // No two lines cross, even if one of them is crossed out.
@@ -74,6 +86,7 @@ pub fn Panel.between(before: Tiers, after: Tiers) -> Panel {
   claim result.tones.size == before.tones.size
   claim every at, tone in result.tones {
     tone.number == before.tones[at]
+      and tone.origin == :given(tone.number)
       and (tone.mark == :deleted) == not after.tones.has(tone.number)
       and (tone.mark == :linked) == any link in after.links { link.tone == tone.number }
   }
@@ -99,8 +112,19 @@ pub fn Panel.between(before: Tiers, after: Tiers) -> Panel {
     }
   }
 
-  tones = before.tones.map(number => ShownTone { number, mark: tone_mark(after, number) })
+  tones = before.tones.map(number => {
+    ShownTone { number, mark: tone_mark(after, number), origin: :given(number) }
+  })
+
   Panel { tones, lines }
+}
+
+// Says where each tone came from, in a panel whose tones aren't numbered as the word's are.
+pub fn Panel.with_origins(take self, origins: [Origin]) -> Panel {
+  require origins.size == @tones.size
+
+  tones = List.filled_by(origins.size, at => ShownTone { ..@tones[at], origin: origins[at] })
+  Panel { tones, lines: @lines }
 }
 
 pub spec fn Panel.is_still(self) -> Bool {
