@@ -1,0 +1,50 @@
+import ./notation { word_of, written }
+
+// Returns the panel that gives x to a word of four syllables.
+fn defaulted(tones: Str, has_domains: Bool = false) -> Text {
+  var word = word_of("a . a . a . a", tones)
+  if has_domains { word.read_domains("w:1") }
+  written(apply("x", word.start, word.domains), word.tone_labels)
+}
+
+test "each toneless syllable gets a tone of its own, and no other does" {
+  expect defaulted("") == "x:+1 x:+2 x:+3 x:+4"
+  expect defaulted("H:2 L:2") == "x:+1 H:2 L:2 x:+3 x:+4"
+  expect defaulted("H:1-3 L:3-4") == "H:1,2,3 L:3,4"
+}
+
+test "a syllable between two links of one tone stays toneless" {
+  expect defaulted("H:1,3") == "H:1,3 x:+4"
+  expect defaulted("L:1 H:1,4 L:4") == "L:1 H:1,4 L:4"
+  expect defaulted("H:2,4 L:(4)", has_domains: true) == "x:+1 H:2,4 (L)"
+}
+
+test "floating tones stay afloat, and come before the new tones beside them" {
+  expect defaulted("x") == "(x) x:+1 x:+2 x:+3 x:+4"
+  expect defaulted("H:1 L M H:4") == "H:1 (L) (M) x:+2 x:+3 H:4"
+  expect defaulted("L H:2 M H:2 L:(4)") == "(L) x:+1 H:2 (M) H:2 (L) x:+3 x:+4"
+}
+
+test "in a word with domains, a new tone goes ahead of those whose homes are to its right" {
+  expect defaulted("L:(1) M:(2) H:(2) L:(4)", has_domains: true)
+    == "(L) x:+1 (M) (H) x:+2 x:+3 (L) x:+4"
+  expect defaulted("L:(2) H:2 M:(2)", has_domains: true) == "x:+1 (L) H:2 (M) x:+3 x:+4"
+}
+
+test "links come before homes, where a tone has been linked far from its own" {
+  var word = word_of("a . a . a . a", "L:(4) H:(4) M:(4)")
+  word.read_domains("w:1")
+  moved = word_of("a . a . a . a", "L H:2 M").start
+  expect written(apply("x", moved, word.domains), word.tone_labels) == "x:+1 (L) H:2 x:+3 (M) x:+4"
+
+  word = word_of("a . a . a . a", "L:(1) H:(1) M:(1)")
+  word.read_domains("w:1")
+  expect written(apply("x", moved, word.domains), word.tone_labels) == "(L) x:+1 H:2 (M) x:+3 x:+4"
+}
+
+test "a deleted tone isn't shown, and the others keep their labels" {
+  word = word_of("a . a . a", "H:1 M:2 L:3")
+  var tiers = word.start
+  tiers.delete(1)
+  expect written(apply("x", tiers, word.domains), word.tone_labels) == "H:1 x:+2 L:3"
+}
