@@ -2,9 +2,14 @@
 import unicode
 import ./grammar
 import ./rule { Rule }
-import ./word { Mistake, Syllable, Word }
+import ./word { Mistake, Syllable, Word, is_name }
 
-pub data Analysis { title: Text? = none, words: List<Word> = [], rules: List<Rule> = [] }
+pub data Analysis {
+  title: Text? = none,
+  words: List<Word> = [],
+  rules: List<Rule> = [],
+  default_label: Text? = none,
+}
 
 // Lines are counted from 1.
 pub data BadLine { number: Int, message: Text }
@@ -85,13 +90,23 @@ fn Analysis.read_entry(edit self, keyword: Str, rest: Str) -> Expecting {
     "word" if rest.is_empty() => fail Mistake { message: "this word needs a name" }
     "word" => return :sounds(rest)
     "rule" => @rules.push(grammar.parse_rule(rest))
+    "default" if @default_label is not none => fail Mistake {
+      message: "there is a default already",
+    }
+    "default" => @default_label = parse_default(rest)
     "title" if @title is not none => fail Mistake { message: "there is a title already" }
     "title" => @title = rest
     "domains" => fail Mistake { message: "a word has one domains line, just after its tones" }
-    else => fail Mistake { message: "expected title, word or rule, but found '{keyword}'" }
+    else => fail Mistake { message: "expected title, word, rule or default, but found '{keyword}'" }
   }
 
   :any_entry
+}
+
+fn parse_default(text: Str) -> Text {
+  if unicode.words(text) is [label] and is_name(label) { return copy label }
+  found: Text = if text.is_empty() { "the line ends" } else { "found '{text}'" }
+  fail Mistake { message: "expected one label such as L after 'default', but {found}" }
 }
 
 fn lacks(title: Str, keyword: Str) -> Text { "the word '{title}' needs a {keyword} line next" }

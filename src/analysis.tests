@@ -65,7 +65,7 @@ test "each mistake is reported with its line" {
     == "5: the word 'w' needs a tones line next"
   expect refusal("word w\nsounds a . . b") == "2: syllable 2 has no sounds"
   expect refusal("title a\ntitle b") == "2: there is a title already"
-  expect refusal("wrd w") == "1: expected title, word or rule, but found 'wrd'"
+  expect refusal("wrd w") == "1: expected title, word, rule or default, but found 'wrd'"
 }
 
 fn with_domains(tones: Str, domains: Str) -> Text {
@@ -144,6 +144,36 @@ test "rules keep their order, wherever they stand among the words" {
   analysis = parse("rule A: delete H\nword w\nsounds a\ntones H\nrule B: delete L")
   expect analysis.rules.map(rule => rule.name) == ["A", "B"]
   expect refusal("\nrule A: link H") == "2: expected to after 'H', but the rule ends"
+}
+
+test "a default stands wherever a rule may, and its label is read as a tone's is" {
+  word = "word w\nsounds a\ntones\n"
+  expect parse(word).default_label is none
+  expect parse("  default\tL%\r\n{word}").default_label == "L%"
+  expect parse("{word}default tones\n{word}").default_label == "tones"
+  expect parse("{word}domains w:1\ndefault a\u{303}").default_label == "\u{e3}"
+  expect refusal("word w\ndefault L") == "2: the word 'w' needs a sounds line next"
+  expect refusal("word w\nsounds a\ndefault L") == "3: the word 'w' needs a tones line next"
+  expect refusal("{word}default L\ndomains w:1")
+    == "5: a word has one domains line, just after its tones"
+}
+
+test "a default takes exactly one label, and comes once" {
+  expected = "4: expected one label such as L after 'default', but"
+  expect tones_refusal("H:1\ndefault ") == "{expected} the line ends"
+  for text in ["L H", "L\u{a0}H", "L,H", "L,", "L:1", ":", "L # low"] {
+    expect tones_refusal("H:1\ndefault {text}") == "{expected} found '{text}'"
+  }
+
+  expect tones_refusal("H:1\ndefault L\ndefault {each("L", "H")}")
+    == "5: there is a default already"
+}
+
+test "the default's label gets no warning, and doesn't count as a tone that a word has" {
+  source = "default L\nword w\nsounds a . a\ntones H:1\n"
+  expect parse(source).warnings().is_empty()
+  expect parse("{source}rule A: delete H, L").warnings()
+    == ["the rule 'A' names tones that no word has: L"]
 }
 
 test "starting links are refused just when they cross, and otherwise are kept as written" {

@@ -42,6 +42,19 @@ test "a caption names the rule, and says if it changed nothing" {
     == ["Underlying/", "1. Spreading/as written", "2. Test/does not apply", "Surface/"]
 }
 
+// Returns the steps after one rule's, with L as the default.
+fn last_steps(tones: Str) -> List<Text> {
+  word = word_of("a . b . c", tones)
+  derive(word, [rule_for("M", :delete)], "L")[2..]
+    .map(step => "{step.heading}/{step.note}/{written(step.panel, word.tone_labels)}")
+}
+
+test "the default has a panel just before the surface, and says if it added nothing" {
+  expect last_steps("M:1 H:2") == ["Default/default L/L:+1 H:2 L:+3", "Surface//L:1 H:2 L:3"]
+  expect last_steps("L H:1-3") == ["Default/does not apply/(L) H:1,2,3", "Surface//(L) H:1,2,3"]
+  expect last_steps("H:1,3") == ["Default/does not apply/H:1,3", "Surface//H:1,3"]
+}
+
 fn check_against_model(sample: WordSample, rules: [RuleSample]) {
   model = Model.of(sample)
   parsed = analysis.parse(model.source(rules))

@@ -7,7 +7,7 @@ import ./panel { Panel }
 pub fn write(analysis: Analysis) -> Text {
   var text = ""
   for word in analysis.words {
-    steps = derivation.derive(word, analysis.rules)
+    steps = derivation.derive(word, analysis.rules, analysis.default_label)
     name = word.title.replace("\t", " ").replace("\r", " ")
     text.add("{name}\t{tones_of(steps[steps.size - 1].panel, word.tone_labels)}\n")
   }

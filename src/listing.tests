@@ -31,3 +31,99 @@ test "the listed tones, typed in again, are the plain model's surface form" (
   word = word_of(model.sounds(), tones)
   expect written(Panel.still(word.start), word.tone_labels) == model.panels(rules).last()
 }
+
+test "each toneless syllable is listed with a default tone of its own" {
+  source = """
+    rule Doubling: spread H right by 1 onto toneless syllables
+    default L
+    word first
+    sounds k u . l a . m a . t o
+    tones H:1
+    word middle
+    sounds t u . k a . b o . n e . r a
+    tones H:3
+    word toneless
+    sounds k u . l a . m a . t o
+    tones
+    word full
+    sounds k u . l a . m a . t o
+    tones H:1 M:3 H:3
+    """
+
+  expect listed(source).lines() == [
+    "first\tH:1-2 L:3 L:4",
+    "middle\tL:1 L:2 H:3-4 L:5",
+    "toneless\tL:1 L:2 L:3 L:4",
+    "full\tH:1-2 M:3 H:3-4",
+  ]
+}
+
+test "the default comes after the last rule, wherever it's written" {
+  source = """
+    default Mid
+    rule Meeussen: delete H after adjacent H
+    rule Spread: spread H right by 1 onto toneless syllables
+    rule Shift: detach shared H from all but its last syllable
+    word two highs
+    sounds k u . l a . m a . t o
+    tones H:1 H:2
+    word apart
+    sounds t u . k a . b o . n e . r a
+    tones H:1 H:4
+    """
+
+  expect listed(source).lines()
+    == ["two highs\tMid:1 H:2 Mid:3 Mid:4", "apart\tMid:1 H:2 Mid:3 Mid:4 H:5"]
+}
+
+test "floating tones are listed ahead of the default's" {
+  source = """
+    rule Delinking: detach M
+    word between
+    sounds k u . l a . m a . t o
+    tones H:1 L H:4
+    word at both ends
+    sounds k u . l a . m a . t o
+    tones L H:2 H
+    word set afloat
+    sounds t u . k a . b o . n e . r a
+    tones H:1 M:3 H:5
+    word homes but no domains
+    sounds k u . l a . m a . t o
+    tones H:(4)
+    default L
+    """
+
+  expect listed(source).lines() == [
+    "between\tH:1 L L:2 L:3 H:4",
+    "at both ends\tL L:1 H:2 H L:3 L:4",
+    "set afloat\tH:1 M L:2 L:3 L:4 H:5",
+    "homes but no domains\tH L:1 L:2 L:3 L:4",
+  ]
+}
+
+test "with domains, floating tones are listed among the default's by their homes" {
+  source = """
+    rule Delinking: detach M
+    rule Melody: link floating H to syllable 2 of stem within verb
+    default L
+    word afloat
+    sounds t u . k a . b o . n e . r a
+    tones M:2 H:(4)
+    domains noun:1-2 noun:3-5
+    word melody
+    sounds t u . k a . b o . n e . r a
+    tones H:(5)
+    domains verb:1-5 stem:2-5
+    word a clitic outside
+    sounds k u . l a . m a . t o
+    tones H:1 M:4
+    domains verb:1-3
+    """
+
+  expect listed(source).lines() == [
+    "afloat\tL:1 M L:2 L:3 H L:4 L:5",
+    "melody\tL:1 L:2 H:3 L:4 L:5",
+    "a clitic outside\tH:1 L:2 L:3 M L:4",
+  ]
+}

@@ -203,3 +203,29 @@ test "a missing home, or an overlap, exits with 1 and is reported with its line"
       == CommandResult { exit_code: 1, stderr: "tiers: {message}\n" }
   })
 }
+
+const kulamato = "word w\nsounds k u . l a . m a . t o\n"
+
+test "no rule sees the default's tones, and one that needs them gets a warning" with scenarios {
+  with_tool(() => {
+    input = "default L\nrule Low Spread: spread L right\n{kulamato}tones H:3\n"
+    expect run_command("--text", input: input) == CommandResult {
+      stdout: "w\tL:1 L:2 H:3 L:4\n",
+      stderr: "tiers: warning: the rule 'Low Spread' needs the tone L, which no word has\n",
+    }
+  })
+}
+
+test "a second default, or one with two labels, exits with 1 and gives its line" with scenarios {
+  (input, message) = each(
+    ("default L\n{kulamato}tones H:1\ndefault L\n", "line 5: there is a default already"),
+    (
+      "{kulamato}tones H:1\ndefault L H\n",
+      "line 4: expected one label such as L after 'default', but found 'L H'",
+    ),
+  )
+  with_tool(() => {
+    expect run_command("--text", input: input)
+      == CommandResult { exit_code: 1, stderr: "tiers: {message}\n" }
+  })
+}

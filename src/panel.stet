@@ -138,6 +138,19 @@ pub fn Panel.still(tiers: Tiers) -> Panel {
   Panel.between(tiers, tiers)
 }
 
+// Shows what a panel that removed no link was left with, and marks none of its lines as new.
+pub fn Panel.settled(self) -> Panel {
+  proved require every _, mark in @lines { mark != :removed }
+  claim result.tones == @tones
+  claim every link: Link {
+    result.lines.get(link) == if @lines.has(link) { :kept } else { none }
+  }
+
+  var lines = Map<Link, LineMark>()
+  for link, _ in @lines { lines[link] = :kept }
+  Panel { tones: @tones, lines }
+}
+
 // Whether a tone has lines to more than one syllable, and these are the first and the last.
 pub spec fn Panel.shares(self, tone: Size, first: Size, last: Size) -> Bool {
   first < last

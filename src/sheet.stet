@@ -33,7 +33,7 @@ pub fn draw(analysis: Analysis, columns: Columns?) -> Text {
 
   for word in analysis.words {
     sheet.add_heading(word.title, :word)
-    sheet.add_word(word, derivation.derive(word, analysis.rules), columns)
+    sheet.add_word(word, derivation.derive(word, analysis.rules, analysis.default_label), columns)
   }
 
   sheet.add_key()
