@@ -150,7 +150,7 @@ pub fn Model.sounds(self) -> Text {
   @syllables.map(sounds => sounds.map(sound => sound.name).join(" ")).join(" . ")
 }
 
-pub fn Model.source(self, rules: [RuleSample]) -> Text {
+pub fn Model.source(self, rules: [RuleSample], default_label: Label? = none) -> Text {
   tones = @tones.map(tone => {
     is_home_needed = tone.links.is_empty() and not @domains.is_empty()
     places: List<Text> = if is_home_needed {
@@ -165,7 +165,8 @@ pub fn Model.source(self, rules: [RuleSample]) -> Text {
   domains = @domains.map(((name, run)) => "{name.name}:{run.first + 1}-{run.last + 1}")
   domains_line = if domains.is_empty() { "" } else { "domains {domains.join(" ")}\n" }
   rule_lines = rules.map(rule => "rule R: {rule.wording()}\n").join("")
-  "word w\nsounds {@sounds()}\ntones {tones.join(" ")}\n{domains_line}{rule_lines}"
+  default_line = if default_label is some(label) { "default {label.name}\n" } else { "" }
+  "{default_line}word w\nsounds {@sounds()}\ntones {tones.join(" ")}\n{domains_line}{rule_lines}"
 }
 
 fn with_places(name: Str, places: [Text]) -> Text {
@@ -350,6 +351,29 @@ fn Model.apply_in(edit self, area: Run, rule: RuleSample, before: Model) -> List
   picked
 }
 
+// Gives the toneless syllables their default, and returns its panel. Each new tone is tried at
+// every place on the tier, and moves on from the first that fits for as long as it has to.
+pub fn Model.fill(edit self, label: Label) -> Text {
+  var before = copy self
+  for syllable in 0..@syllables.size {
+    if @tones.any(tone => tone.links.has(syllable)) { continue }
+    new = Tone { label, links: [syllable], home: syllable }
+    places = counted_from(:left, @tones.size + 1).filter(at => {
+      (@tones[..at] + [new] + @tones[at..]).flat_map(tone => tone.links).is_sorted()
+    })
+
+    var place = places.first() else continue
+    while places.has(place + 1) and (@domains.is_empty() or @tones[place].home <= syllable) {
+      place += 1
+    }
+
+    @tones.insert(place, new)
+    before.tones.insert(place, Tone { ..new, links: [] })
+  }
+
+  @written(before, [])
+}
+
 pub fn Model.still(self) -> Text { @written(self, []) }
 
 fn Model.written(self, before: Model, deleted: [Int]) -> Text {
@@ -381,10 +405,11 @@ fn Model.written(self, before: Model, deleted: [Int]) -> Text {
 }
 
 // Returns every panel of the word's analysis.
-pub fn Model.panels(take self, rules: [RuleSample]) -> List<Text> {
+pub fn Model.panels(take self, rules: [RuleSample], default_label: Label? = none) -> List<Text> {
   var model = self
   var panels: List<Text> = [model.still()]
   for rule in rules { panels.push(model.apply(rule)) }
+  if default_label is some(label) { panels.push(model.fill(label)) }
   panels + [model.still()]
 }
 

@@ -1,7 +1,7 @@
 // Checks where the panels and the writing stand on a finished sheet.
 import ./analysis
-import ./model { Model, PhraseSample, RuleSample, Scopes, WordSample }
-import ./picture { check_panels, is_across, marks_of }
+import ./model { Label, Model, PhraseSample, RuleSample, Scopes, WordSample }
+import ./picture { check_panels, is_across, marks_of, read_tones }
 import ./sheet
 import ./svg { Area, Frame, Page }
 
@@ -118,6 +118,53 @@ test "a word with domains has their brackets in every panel, with room for every
   check_room(page)
   check_panels(page.frames, model, rules)
   _ = read_rows(page, page.frames)
+}
+
+test "a default has its panel before the surface, with room for everything" (
+  phrase: PhraseSample,
+  samples: List<(RuleSample, Scopes)>,
+  label: Label,
+) {
+  model = Model.of_phrase(phrase)
+  rules = samples.first_items(3).map(((rule, scopes)) => rule.scoped(scopes))
+  page = svg.read(sheet.draw(analysis.parse(model.source(rules, label)), none))
+  check_room(page)
+  check_panels(page.frames, model, rules, label)
+  _ = read_rows(page, page.frames)
+
+  frames = page.frames[rules.size + 1..]
+  expect frames.map(frame => caption(frame, "heading")) == ["Default", "Surface"]
+  is_marked = not marks_of(frames[0], "added").is_empty()
+  expect caption(frames[0], "note")
+    == if is_marked { "default {label.name}" } else { "does not apply" }
+}
+
+test "a default's tones first appear in its panel, and a word that needs none says so" {
+  source = """
+    rule Doubling: spread H right by 1
+    default L
+    word kulamato
+    sounds k u . l a . m a . t o
+    tones H:1
+    word kula
+    sounds k u . l a
+    tones H:1
+    """
+
+  frames = svg.read(sheet.draw(analysis.parse(source), none)).frames
+  expect frames.map(
+    frame => "{caption(frame, "heading")}/{caption(frame, "note")}/{read_tones(frame)}"
+  )
+    == [
+      "Underlying//H:1",
+      "1. Doubling/spread H right by 1/H:1,+2",
+      "Default/default L/H:1,2 L:+3 L:+4",
+      "Surface//H:1,2 L:3 L:4",
+      "Underlying//H:1",
+      "1. Doubling/spread H right by 1/H:1,+2",
+      "Default/does not apply/H:1,2",
+      "Surface//H:1,2",
+    ]
 }
 
 const mende: Str = embed "../examples/mende.tiers"

@@ -1,7 +1,7 @@
 // Reads panels back from the finished SVG, going only by where its marks stand, as a reader would.
 import ./analysis
 import ./layout { label_radius }
-import ./model { Model, RuleSample, WordSample }
+import ./model { Label, Model, RuleSample, WordSample }
 import ./sheet
 import ./svg { Frame, Mark, Spot }
 
@@ -168,11 +168,13 @@ fn Picture.check_homes(self, homes: [Int], slot: Int) {
 }
 
 // Each panel shows the tones that the rules before its own have left.
-fn check_homes(panels: [Picture], model: Model, rules: [RuleSample]) {
-  radius = model.tones.map(tone => label_radius(tone.label.name)).max() else return
+fn check_homes(panels: [Picture], model: Model, rules: [RuleSample], default_label: Label?) {
+  radius =
+    panels.flat_map(panel => panel.tones.map(tone => label_radius(tone.text))).max() else return
   var current = copy model
   for at, panel in panels {
-    if at >= 2 { _ = current.apply(rules[at - 2]) }
+    if 2 <= at < rules.size + 2 { _ = current.apply(rules[at - 2]) }
+    if at == rules.size + 1 and default_label is some(label) { _ = current.fill(label) }
     panel.check_homes(current.tones.map(tone => tone.home), 2 * radius + 4)
   }
 }
@@ -231,10 +233,17 @@ fn Picture.footing(self) -> List<(Int, Int)> {
   )
 }
 
-pub fn check_panels(frames: [Frame], model: Model, rules: [RuleSample]) {
+pub fn read_tones(frame: Frame) -> Text { Picture.of(frame).written() }
+
+pub fn check_panels(
+  frames: [Frame],
+  model: Model,
+  rules: [RuleSample],
+  default_label: Label? = none,
+) {
   panels = frames.map(Picture.of)
-  expect panels.map(panel => panel.written()) == model.panels(rules)
-  if not model.domains.is_empty() { check_homes(panels, model, rules) }
+  expect panels.map(panel => panel.written()) == model.panels(rules, default_label)
+  if not model.domains.is_empty() { check_homes(panels, model, rules, default_label) }
   for panel in panels {
     expect panel.written_sounds() == model.sounds()
     expect panel.syllables.all(syllable => syllable.text == "σ")

@@ -44,6 +44,11 @@ test "a domain's name can't become markup either" {
   expect not svg.contains("<b>") and svg.count("&lt;b&gt;&amp;\u{fffd}") == 2
 }
 
+test "nor can the default's label" {
+  svg = draw(analysis.parse("word w\nsounds a\ntones\ndefault <b>&\u{1}"), none)
+  expect not svg.contains("<b>") and svg.count("&lt;b&gt;&amp;\u{fffd}") == 3
+}
+
 // Its tones and sounds are spelled like the words that were added for domains.
 const lookalikes = """
   rule A: link of, within to syllables with of without within
