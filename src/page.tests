@@ -168,6 +168,7 @@ test "a default's tones first appear in its panel, and a word that needs none sa
 }
 
 const mende: Str = embed "../examples/mende.tiers"
+const bantu: Str = embed "../examples/bantu.tiers"
 const downstep: Str = embed "../examples/downstep.tiers"
 const phrases: Str = embed "../examples/phrases.tiers"
 
@@ -189,7 +190,9 @@ const crowded = """
 
 test "the examples and some crowded words have room for everything" {
   columns: Int? = each(none, 1, 2, 100)
-  check_room(svg.read(sheet.draw(analysis.parse(each(mende, downstep, phrases, crowded)), columns)))
+  check_room(
+    svg.read(sheet.draw(analysis.parse(each(mende, bantu, downstep, phrases, crowded)), columns))
+  )
 }
 
 test "each Mende noun has its bracket, and starts with its melody over that" {

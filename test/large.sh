@@ -106,3 +106,23 @@ awk 'BEGIN {
   for (i = 1; i < 4000; i += 2) printf "%sL:%d-%d L:%d", i == 1 ? "\t" : " ", i, i + 1, i + 1
   print ""
 }' | cmp - surface.txt
+
+# Each noun keeps a floating H between its two default tones. Time grows as it does above.
+awk 'BEGIN {
+  printf "default L\nword w\nsounds a"
+  for (i = 1; i < 9000; i++) printf " . a"
+  printf "\ntones"
+  for (i = 1; i < 9000; i += 3) printf " H:(%d) M:%d", i + 1, i + 2
+  printf "\ndomains"
+  for (i = 1; i < 9000; i += 3) printf " noun:%d-%d", i, i + 2
+  print ""
+}' > default.tiers
+timeout 40 "$PROGRAM" default.tiers -o sheet.svg
+expect_count panel 3
+expect_count added 6001
+timeout 40 "$PROGRAM" default.tiers --text -o surface.txt
+awk 'BEGIN {
+  printf "w"
+  for (i = 1; i < 9000; i += 3) printf "%sL:%d H L:%d M:%d", i == 1 ? "\t" : " ", i, i + 1, i + 2
+  print ""
+}' | cmp - surface.txt
