@@ -52,7 +52,9 @@ spec fn are_narrower(labels: [Text], width: Int) -> Bool {
 
 spec fn has_room_for_supplied(panel: Panel, radius: Int) -> Bool {
   every tone in panel.tones {
-    if tone.origin is :supplied(_, label) { text_width(label, font_size) < 2 * radius }
+    if tone.origin is :supplied(_, label) {
+      text_width(label, font_size) < 2 * radius and label_radius(label) <= radius
+    }
   }
 }
 
