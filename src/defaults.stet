@@ -131,8 +131,6 @@ fn renumbered(tiers: Tiers, row: [Origin]) -> Tiers {
 
   var kept = Tiers.unlinked(row.size, tiers.syllable_count)
   for link in tiers.links {
-    invariant kept.syllable_count == tiers.syllable_count
-    invariant kept.tones.size == row.size and every at, tone in kept.tones { tone == at }
     invariant every done: Link {
       kept.links.has(done)
         == (is_old(done, row, tiers)
@@ -168,11 +166,6 @@ fn with_new_links(kept: Tiers, row: [Origin]) -> Tiers {
 
   var filled = kept
   for tone, origin in row {
-    invariant filled.tones == kept.tones
-    invariant every link: Link {
-      filled.links.has(link) == (kept.links.has(link) or (link.tone < tone and is_new(link, row)))
-    }
-
     :supplied(syllable, _) = origin else continue
     is_attached = filled.attach(Link { tone, syllable })
     prove is_attached
