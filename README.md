@@ -1,9 +1,9 @@
 # Tones on Separate Tiers
 
 Draws an autosegmental analysis. You give it words, their starting links and ordered rules, and it
-writes one SVG sheet. Each word gets a panel for its underlying form, one for each rule, and one for
-its surface form. New links are dashed, removed links are crossed out, floating tones are circled
-and deleted tones are struck through.
+writes one SVG sheet. Each word gets a panel for its underlying form, one for each rule, one for any
+default tone, and one for its surface form. New links are dashed, removed links are crossed out,
+floating tones are circled and deleted tones are struck through.
 
     stet build
     tmp/main examples/mende.tiers -o mende.svg
@@ -125,6 +125,21 @@ After a rule's other warnings comes one for each domain that it names and no wor
 
     tiers: warning: the rule 'Melody' needs the domain stem, which no word has
 
+### A default tone
+One line such as this may stand wherever a rule may. It takes exactly one label.
+
+    default L
+
+After the last rule, each toneless syllable gets a new tone of its own with that label, in a panel
+headed "Default". examples/bantu.tiers has one.
+- A syllable between two links of one tone stays toneless, as the second does in `H:1,3`, since its
+  link would cross one of those.
+- Floating tones stay afloat. Between the same linked tones, or at the same end of the tier, they
+  come before the new ones. In a word with domains, though, a new tone goes ahead of those whose
+  homes are to the right of its syllable.
+- No rule sees the new tones. They have no homes, and warnings don't count their label as a tone
+  that a word has.
+
 ## What's proved, and what's tested
 Proved, for every word and rule that the program finishes. The proofs start from the words and rules
 as they were read, and stop at the panels and their layout.
@@ -142,6 +157,10 @@ as they were read, and stop at the panels and their layout.
     unless it has that link already.
   - A detached tone loses just the links that the rule names, and a deleted one leaves its tier
     with all of its links.
+- The default starts from what the last rule left, and only adds: every tone and link stays, and no
+  syllable that had a tone gains another. Each toneless syllable gets just one new tone, with the
+  default's label and a link that's marked as new, unless it's between two links of one tone. The
+  new tones stand among the floating ones as described above, and are in no earlier panel.
 - The first panel shows the word's starting links, each panel starts from what the one before it
   left, and each rule's panel marks exactly the changes that its rule makes. The first and last mark
   no change. A tone is marked as floating or deleted just when it's left unattached.
@@ -166,7 +185,8 @@ Only tested:
 - That each domain's bracket is under just its sounds, in its name's row, and that no bracket or
   label overlaps another.
 - That `--text` lists the surface panel's tones, and that three analyses with no domains draw the
-  same sheets, byte for byte, as before there were domains.
+  same sheets, byte for byte, as before there were domains. Those and two with domains also draw
+  the same sheets as before there was a default.
 - That panels stand in order under their word's name with the right captions, and that no panel or
   writing overlaps another or is cut off by the sheet's edge.
 - That the warnings name just the tones, sounds and domains that no word has. They're compared with
@@ -180,6 +200,6 @@ and Cyrillic letters, so nothing shows that a label fits in another font or scri
 
 Time grows with the square of a word's length: a word of 16,000 syllables takes about 4 seconds, and
 10,000 ordinary words take under one. Rules within 8,000 domains of that word take about half as
-long again. A chain multiplies a rule's time by its length: 1,000 adjacent neighbors take about 2
-seconds on a word of 2,000 tones. The sheet is built in memory, which takes about twice its size:
-10,000 words with 10 rules make a sheet of 300 MB.
+long again, and a default adds about 2 seconds. A chain multiplies a rule's time by its length:
+1,000 adjacent neighbors take about 2 seconds on a word of 2,000 tones. The sheet is built in
+memory, which takes about twice its size: 10,000 words with 10 rules make a sheet of 300 MB.
