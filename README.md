@@ -141,62 +141,74 @@ headed "Default". examples/bantu.tiers has one.
   that a word has.
 
 ## What's proved, and what's tested
-Proved, for every word and rule that the program finishes. The proofs start from the words and rules
-as they were read, and stop at the panels and their layout.
-- Links between tones and syllables never cross, and nor do a panel's lines between them, counting
-  the crossed-out ones. Tones keep their order.
-- A rule picks exactly the tones, and accepts exactly the syllables, that meet its conditions,
-  with each neighbor in its place along its chain, and with edges, positions, `first` and `last`
-  counted where `within` and `of` say. It changes no other tone.
-- Domains of one name never overlap, and homes never run backward. A rule `within` a domain changes
-  only that domain's tones, and only their links to its syllables, unless it deletes them.
-- Each tone that it picks does just what the table above says, in the rule's direction:
-  - A spreading tone gains the accepted syllables that it can reach one after another, within its
-    limit and with no crossing.
-  - A linking tone gains the first that it can reach, after the tones ahead of it have linked,
-    unless it has that link already.
-  - A detached tone loses just the links that the rule names, and a deleted one leaves its tier
-    with all of its links.
-- The default starts from what the last rule left, and only adds: every tone and link stays, and no
-  syllable that had a tone gains another. Each toneless syllable gets just one new tone, with the
-  default's label and a link that's marked as new, unless it's between two links of one tone. The
-  new tones stand among the floating ones as described above, and are in no earlier panel.
-- The first panel shows the word's starting links, each panel starts from what the one before it
-  left, and each rule's panel marks exactly the changes that its rule makes. The first and last mark
-  no change. A tone is marked as floating or deleted just when it's left unattached.
-- In the layout, tones, syllables and sounds stand in order and apart, with room for the estimated
-  width of each tone's and sound's label, and for each tone's ring. A shared tone is midway between
-  the first and last syllables that it has lines to, and a syllable is centered over its sounds.
-- In a word with domains, a tone with no lines is over its home, or else it's at the layout's least
-  spacing from the next tone on the way there. A domain's bracket ends short of halfway to the
-  syllables beside it, and is wider than the estimated width of its name.
+The proofs hold for every word and rule, whenever the program finishes. They start after the file
+has been read, and stop before the SVG or the text is written. Reading and writing are only tested.
+
+Proved about the rules:
+- Links between tones and syllables never cross, and tones keep their order.
+- A rule picks exactly the tones and syllables that it describes, and changes no other tone. That
+  covers chains of neighbors, `first`, `last`, `within` and `of`.
+- Each tone that it picks does just what the table of rules says:
+  - It spreads onto one accepted syllable after another, up to its limit or a crossing.
+  - It links to the first accepted syllable that it can reach when its turn comes. If it has that
+    link already, it gains nothing.
+  - It's detached from just the syllables that the rule names.
+  - It's deleted along with all of its links.
+- Domains of one name never overlap, and homes never run backward.
+- A rule `within` a domain changes only that domain's tones. Unless it deletes them, it changes only
+  their links to that domain's syllables.
+
+Proved about the default:
+- It only adds. Every tone and link that the rules left stays, and no syllable that had a tone gains
+  another.
+- Each toneless syllable gets one new tone with the default's label, unless the syllable is between
+  two links of one tone.
+- The new tones first appear in the Default panel, with their links marked as new. They stand among
+  the floating tones in the order that "A default tone" gives.
+
+Proved about the panels:
+- The first shows the word's starting links, and each later one starts from what the one before it
+  left.
+- A rule's panel marks exactly the changes that the rule made. The first and last panels mark none.
+- Every unattached tone is marked as floating or deleted, and no other tone is.
+- No lines between tones and syllables cross, even counting the crossed-out ones.
+
+Proved about where things stand:
+- Tones, syllables and sounds stand in order and apart, with room for their labels and for the
+  circles around floating tones.
+- A shared tone is midway between the first and last syllables that it has lines to, and a syllable
+  is centered over its sounds.
+- In a word with domains, a tone with no lines is over its home, unless another tone is in the way.
+  Then it stands as close to that tone as tones may.
+- A domain's bracket is wider than its name, and stops short of halfway to the syllables beside it.
 
 Only tested:
-- Reading the file. That includes refusing starting links that cross, giving each tone its home and
-  refusing one that lacks it, keeping the rules in their written order, and having `link` pick only
-  floating tones unless it's told otherwise. Generated analyses are typed out, and compared panel by
-  panel with a separate, plain model of the rules.
-- That where no link passes a domain's edges, a rule `within` it, with no `of`, does just what it
-  would do to that domain as a word alone. The program is run both ways, and the answers compared.
-- That the SVG shows those panels and that layout, that a tone with one line stands over its
-  syllable, that a contour's tones are centered together, and that no lines cross between syllables
-  and sounds. The tests read each label and mark back from where it stands, and compare them with
-  the model.
+- Reading the file. That includes giving each tone its home, keeping the rules in their written
+  order, and having `link` pick only floating tones unless it's told otherwise. Generated analyses
+  are compared, panel by panel, with a separate, plain model of the rules.
+- Refusing a word whose starting links cross, whose homes are missing or run backward, or whose
+  domains of one name overlap.
+- That a rule `within` a domain does just what it would do to that domain as a word alone, if it has
+  no `of` and no link passes the domain's edges. The program is run both ways.
+- That the SVG shows the panels and places above. The tests read each label and mark back from where
+  it stands, and compare them with the model.
+- That a tone with one line stands over its syllable, that a contour's tones are centered together,
+  and that no lines cross between syllables and sounds.
 - That each domain's bracket is under just its sounds, in its name's row, and that no bracket or
   label overlaps another.
-- That `--text` lists the surface panel's tones, and that three analyses with no domains draw the
-  same sheets, byte for byte, as before there were domains. Those and two with domains also draw
-  the same sheets as before there was a default.
 - That panels stand in order under their word's name with the right captions, and that no panel or
   writing overlaps another or is cut off by the sheet's edge.
-- That the warnings name just the tones, sounds and domains that no word has. They're compared with
-  the model's.
-- The command line, that the analysis isn't saved over, and that a failed or interrupted save leaves
-  the old sheet or the whole new one.
+- That `--text` lists the surface panel's tones.
+- That old analyses draw the same sheets as they used to. Five are checked byte for byte: three from
+  before there were domains, and two more from before there was a default.
+- That the warnings name just the tones, sounds and domains that no word has.
+- The command line, and that a failed or interrupted save leaves the old sheet or the whole new one.
+- That `-o` won't save over the analysis. If that comes on standard input, only a file that holds
+  exactly what was read is safe, so `cat rules words | tiers -o words` does overwrite `words`.
 
-The widths of labels are estimates, since the viewer chooses the font. The proofs and the layout's
-tests use the program's own estimate. That's compared with one serif font's wide Latin, IPA, Greek
-and Cyrillic letters, so nothing shows that a label fits in another font or script.
+The widths of labels are estimates, since the viewer chooses the font. Wherever a label is said to
+fit, that goes by the program's own estimate. It's tested against one serif font's wide Latin, IPA,
+Greek and Cyrillic letters, so nothing shows that a label fits in another font or script.
 
 Time grows with the square of a word's length: a word of 16,000 syllables takes about 4 seconds, and
 10,000 ordinary words take under one. Rules within 8,000 domains of that word take about half as
