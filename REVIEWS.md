@@ -44,3 +44,51 @@ The words have four syllables, and the answers are those of `--text`.
    lone CR parts it from a comment, and `default L` after `tones H:1` and a CR is two floating tones.
 7. **A cross can touch lines that were kept.** With `H:1-30` detached from syllable 2, the cross
    also reaches the lines on each side. The removed line can still be told by its lighter gray.
+
+## 2027-01-09, a second review, at be3c182
+No bug found. The seven cases above are still open, and aren't repeated here.
+
+### What was tried
+- Old analyses, for rules 14 and 18. The program was built as it stood before chains, before domains
+  and before the default. Each build ran 3,000 random analyses, some with tones, sounds or domains
+  called `of`, `within` or `default`. Today's sheets were the same, byte for byte.
+- 3,000 random analyses, each changed in ways that shouldn't matter: mirrored, stopped halfway and
+  resumed from `--text`, given a second default, written with decomposed accents, CR LF and a byte
+  order mark, and with the domains shuffled. No answer changed.
+- Real text widths: about 950 panels were measured in Chromium, with IPA, tone letters and Cyrillic.
+  In Liberation Serif, no writing overlapped, left its panel or was cut off. With only the DejaVu
+  fonts, the one fault was case 5. Hebrew, Arabic, Georgian and Armenian were looked at by eye.
+  Charis SIL and Doulos SIL, the sheet's first choices, weren't at hand, and are still untried.
+- About 40 odd command lines and inputs: `-o` through `..`, descriptors and named pipes, names that
+  aren't UTF-8, closed streams, UTF-16, and the edges of `--columns`. Counts in rules were tried
+  around each power of two from 2^28 to 2^65.
+- Two kinds of size at once, with 30 rules that use domains. A phrase of 2,000 syllables took 1.4
+  seconds, and one of 8,000 took 23. 10,000 words took 10 seconds and 2.7 GB of memory.
+
+### For the owner to decide
+Each of these could hurt a user, and exits with 0 and no warning. None breaks a written rule. The
+likeliest to hurt come first.
+
+1. **A slip in one word gets no warning if another word is typed rightly.** With
+   `spread H right onto syllables without g` and `tones H:1`, the word `b a . g a . l a` gives `H:1`,
+   and the same word with IPA's `ɡ` gives `H:1-3`. That's the slip that the warnings were asked for,
+   but they look at the file as a whole. Likewise, `within noun` passes over a word that has
+   `Noun:1-2` or no `domains` line, and `with a` passes over `á`. Should names that differ only by
+   case, an accent or a look-alike letter get a warning?
+2. **`-o` saves over any other analysis.** In a folder with a.tiers and b.tiers, `tiers -o *.tiers`
+   replaces a.tiers with the sheet of b.tiers. Refusing any file that looks like an analysis would
+   settle both this and case 3 of the first review.
+3. **A floating tone can be drawn over the next word.** Take `sounds b a . k u . l a`,
+   `tones H:1 L:(1) H:3` and `domains noun:1 verb:2-3`. The L is the noun's, but it stands nearer to
+   syllable 2 than to its home, with its center over the verb's bracket. Rule 13 allows that, since
+   H is in the way. But a floating tone at a word's end is common, and nothing else on the sheet
+   shows whose it is. Should the syllables move apart to keep it over its own domain?
+4. **Docking ignores a tone's home.** README.md's `link floating tones to any syllable`, on
+   `tones H:(4)` with `domains word:1-2 word:3-4`, gives `H:1`, in the other word. With
+   `within word` it gives `H:3`. That's the first syllable from the left, as README.md says, but the
+   panel before draws H over syllable 4, and no rule can ask for a tone's home. Should one be able to?
+5. **A title can be cut off, and sounds can overlap, in fonts that weren't measured.** README.md
+   names this gap. Where the viewer falls back to DejaVu Serif, a small sheet with
+   `title Unbounded spreading and downstep in Shona nouns` loses its last two letters. The Georgian
+   `sounds ღლ დღ` are drawn on top of each other. Should the sheet hold each label to its estimated
+   width?
