@@ -82,6 +82,30 @@ test "the analysis is never saved over, however it's given and by any of its nam
   })
 }
 
+const would_overwrite = CommandResult {
+  exit_code: 2,
+  stderr: "tiers: the sheet would overwrite an analysis\n",
+}
+
+test "another analysis isn't saved over, as with -o *.tiers" with scenarios {
+  with_tool(() => {
+    write_file("a.tiers", "title First\nword kulamato\nsounds k u . l a . m a . t o\ntones H:1\n")
+    write_file("b.tiers", "word kula\nsounds k u . l a\ntones L:1\n")
+    expect run_command("-o a.tiers b.tiers") == would_overwrite
+    expect run_command("a.tiers --text") == CommandResult { stdout: "kulamato\tH:1\n" }
+  })
+}
+
+test "nor is a part of the analysis that was piped in" with scenarios {
+  rules = "# My rules\n\n  rule Doubling: spread H right by 1\n"
+  (name, part) = each(("rules", rules), ("words", source))
+  with_tool(() => {
+    write_file(name, part)
+    expect run_command("--text -o {name}", input: "{rules}{source}") == would_overwrite
+    expect read_file(name) == part
+  })
+}
+
 test "any other file is saved over, even one that's nearly the analysis" with scenarios {
   route = each(Route.all)
   before = each("", source.replace("H", "M"), source.trim_suffix("\n"), "{source}\n")
