@@ -1,6 +1,8 @@
 // These tests run the real main on a simulated machine.
 import file_details
-import server/scenarios { CommandResult, check_all_or_nothing, read_file, run_command, write_file }
+import server/scenarios {
+  CommandResult, check_all_or_nothing, read_file, read_file_bytes, run_command, write_file,
+}
 
 const source = "word ba\nsounds b a\ntones H:1 L\n"
 
@@ -103,6 +105,82 @@ test "nor is a part of the analysis that was piped in" with scenarios {
     write_file(name, part)
     expect run_command("--text -o {name}", input: "{rules}{source}") == would_overwrite
     expect read_file(name) == part
+  })
+}
+
+// The long ones don't fit in one read, and have characters that a read could cut in two.
+table SkippedLine | text: Text {
+  empty           | "\n"
+  spaces          | " \t\u{a0}\r\n"
+  comment         | "#word w\n"
+  indented        | "\u{3000} # title\rrule\r\n"
+  long_blank      | "\u{3000}".repeat(3000) + "\n"
+  long_comment    | "# " + "é rule ".repeat(1000) + "\n"
+}
+
+table FirstWord | text: Str  | is_keyword: Bool {
+  title         | "title"    | true
+  rule          | "rule"     | true
+  word          | "word"     | true
+  default       | "default"  | true
+  longer        | "defaults" | false
+  shorter       | "wor"      | false
+  capital       | "Title"    | false
+  with_colon    | "rule:"    | false
+  sounds        | "sounds"   | false
+  sheet         | "<svg"     | false
+}
+
+table Space | text: Str {
+  plain     | " "
+  tab       | "\t"
+  no_break  | "\u{a0}"
+  line_feed | "\n"
+  crlf      | "\r\n"
+}
+
+type Encoding = utf8 | utf8_with_mark | utf16_little | utf16_big
+
+fn Encoding.encode(self, text: Str) -> List<u8> {
+  marked = "\u{feff}{text}"
+  match self {
+    :utf8 => copy text.bytes
+    :utf8_with_mark => copy marked.bytes
+    :utf16_little => marked.to_utf16().flat_map(unit => concat([unit.le_bytes()]))
+    :utf16_big => marked.to_utf16().flat_map(unit => concat([unit.be_bytes()]))
+  }
+}
+
+// If anything follows the first word, it's a space and then any bytes at all.
+data OldFile {
+  encoding: Encoding,
+  skipped: List<SkippedLine>,
+  indent: Space?,
+  first: FirstWord?,
+  rest: (Space, List<u8>)?,
+}
+
+fn OldFile.bytes(self) -> List<u8> {
+  start = @skipped.first_items(4).map(line => line.text).join("") + (@indent?.text else "")
+  first = @first else return @encoding.encode(start)
+  (space, rest) = @rest else return @encoding.encode("{start}{first.text}")
+  @encoding.encode("{start}{first.text}{space.text}") + rest
+}
+
+test "a file is saved over just when it doesn't begin like an analysis" (
+  file: OldFile,
+  route: Route,
+  is_by_link: Bool,
+) with scenarios {
+  with_tool(() => {
+    write_file("old", file.bytes())
+    file_details.make_symlink("old", "link")
+    result = route.save_to(if is_by_link { "link" } else { "old" })
+    if file.first is some(first) and first.is_keyword {
+      expect result == would_overwrite and read_file_bytes("old") == file.bytes()
+    } else {
+      expect result == CommandResult {} and read_file("old") == run_command("in").stdout
+    }
   })
 }
 
