@@ -39,6 +39,7 @@
     right of its syllable.
 18. An analysis with no `default` line gives the sheet and the text that it gave before there was
     one.
+19. `-o` never changes a file that begins like an analysis.
 
 ## Other rules that a user would notice
 - A rule picks all of its tones before it changes any, so `delete H after H` leaves one H of three.
@@ -67,8 +68,9 @@
   encoded.
 - In a rule, the grammar's own words, such as `final` or `tones`, are never taken as a tone's label
   where they could be read as grammar. Whatever follows `of` or `within` is a domain's name.
-- `-o` never saves the sheet over the analysis, whether that's named, redirected or piped in, nor
-  over an exact copy of it. A run that fails leaves an old sheet as it was.
+- `-o` says that it would overwrite "the analysis" of the input or an exact copy of it, and "an
+  analysis" of any other. A mistake in the input is reported first.
+- A run that fails leaves an old sheet as it was.
 - A floating tone that lacks a home, in a word with domains, is reported on the `tones` line.
 - A word with no domains may give homes. They mustn't run backward, and they change nothing.
 - A rule `within` a name picks its tones in all of those domains before it changes any.

@@ -17,6 +17,15 @@ The exit code is 1 for a mistake in the analysis, which is reported with its lin
 command line or a file that can't be read, and 3 if the output couldn't be written. A pipe that
 closes early, as with `| head`, ends it quietly with 141.
 
+`-o` exits with 2 rather than save over the input, or over any file that begins like an analysis,
+however unfinished. That's one whose first word, after any blank lines and comments, is `title`,
+`rule`, `word` or `default`, in UTF-8 or in UTF-16 with a byte-order mark.
+- Only that word is looked at. Notes that begin "word list" are refused too. A file that has only
+  comments, or that begins with `sounds`, `Title` or `rule:`, is saved over.
+- A file that has something in it and can't be read is left alone, with exit code 3.
+- Pipes and devices aren't looked at, and nothing can stop the shell's `>` from emptying a file.
+- The file is looked at just before the save, so one that's written in between isn't safe.
+
 ## Writing an analysis
 
     # A line that begins with a hash is a comment. The title is optional.
@@ -142,7 +151,8 @@ headed "Default". examples/bantu.tiers has one.
 
 ## What's proved, and what's tested
 The proofs hold for every word and rule, whenever the program finishes. They start after the file
-has been read, and stop before the SVG or the text is written. Reading and writing are only tested.
+has been read, and stop before the SVG or the text is written. Reading and writing are only tested,
+except that no file is ever saved until it has passed the check for an analysis.
 
 Proved about the rules:
 - Links between tones and syllables never cross, and tones keep their order.
@@ -203,8 +213,7 @@ Only tested:
   before there were domains, and two more from before there was a default.
 - That the warnings name just the tones, sounds and domains that no word has.
 - The command line, and that a failed or interrupted save leaves the old sheet or the whole new one.
-- That `-o` won't save over the analysis. If that comes on standard input, only a file that holds
-  exactly what was read is safe, so `cat rules words | tiers -o words` does overwrite `words`.
+- That the check before a save refuses just the input and the files that begin like an analysis.
 
 The widths of labels are estimates, since the viewer chooses the font. Wherever a label is said to
 fit, that goes by the program's own estimate. It's tested against one serif font's wide Latin, IPA,

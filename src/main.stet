@@ -4,6 +4,7 @@ import io
 import system
 import ./analysis { BadLine }
 import ./listing
+import ./opening
 import ./sheet { Columns }
 
 // Draws each step of a tone analysis as an SVG sheet. Reads standard input if there's no FILE.
@@ -18,7 +19,19 @@ Options is cli.Cli {
   file as "FILE", out as "-o --out SVG", columns as "--columns N"
 }
 
-type Failure = bad_analysis(BadLine) | read_failed(Text) | write_failed(Text) | would_overwrite
+type Failure =
+  | bad_analysis(BadLine)
+  | read_failed(Text)
+  | write_failed(Text)
+  | would_overwrite_input
+  | would_overwrite_other
+
+// Nothing is saved to a file until it's been found not to begin like an analysis.
+claim before io.save_or_print(output, _) {
+  if output is some(file) { last begins_like_analysis(file) returned false }
+}
+
+claim never uses files except [files.read, io.save_or_print]
 
 fn read_source(input: Path?) -> Text {
   bytes = io.reader_or_stdin(input).read_all()
@@ -26,14 +39,31 @@ fn read_source(input: Path?) -> Text {
 }
 
 // A pipe doesn't say which file it came from, so the analysis is also known by its contents.
-fn is_analysis(file: Path, input: Path?, source: Str) -> Bool {
+fn is_input(file: Path, input: Path?, source: Str) -> Bool {
   if input is some(named) and io.is_same_file(named, file) { return true }
   stat = io.stat(file) else return false
   stat.kind == :file and stat.size == source.size and io.read(file) == source.bytes
 }
 
+// Reads no more than it has to, since an old sheet can be huge, and never reads a pipe or a device.
+fn begins_like_analysis(file: Path) -> Bool {
+  stat = io.stat(file) else return false
+  if stat.kind != :file or stat.size == 0 { return false }
+
+  var reader = io.reader(file), wanted = 4096
+  loop {
+    is_whole = reader.fill(wanted) < wanted
+    if opening.is_like_analysis(reader.buffered(), is_whole) is some(answer) { return answer }
+    wanted *= 2
+  }
+}
+
 fn write_output(contents: Str, output: Path?, input: Path?, source: Str) {
-  if output is some(file) and is_analysis(file, input, source) { fail Failure.would_overwrite }
+  if output is some(file) {
+    if is_input(file, input, source) { fail Failure.would_overwrite_input }
+    if begins_like_analysis(file) { fail Failure.would_overwrite_other }
+  }
+
   io.save_or_print(output, add => add(contents))
 }
 
@@ -61,7 +91,8 @@ fn main() -> u8 {
     return match failure {
       :bad_analysis(line) => report(1, "line {line.number}: {line.message}")
       :read_failed(message) => report(2, message)
-      :would_overwrite => report(2, "the sheet would overwrite the analysis")
+      :would_overwrite_input => report(2, "the sheet would overwrite the analysis")
+      :would_overwrite_other => report(2, "the sheet would overwrite an analysis")
       :write_failed(message) => report(3, message)
     }
   }

@@ -184,9 +184,18 @@ test "a file is saved over just when it doesn't begin like an analysis" (
   })
 }
 
-test "any other file is saved over, even one that's nearly the analysis" with scenarios {
+test "a file that's nearly the analysis isn't saved over either" with scenarios {
   route = each(Route.all)
-  before = each("", source.replace("H", "M"), source.trim_suffix("\n"), "{source}\n")
+  before = each(source.replace("H", "M"), source.trim_suffix("\n"), "{source}\n")
+  with_tool(() => {
+    write_file("out.svg", before)
+    expect route.save_to("out.svg") == would_overwrite and read_file("out.svg") == before
+  })
+}
+
+test "any other file is saved over, even one with an analysis further on" with scenarios {
+  route = each(Route.all)
+  before = each("", "<svg xmlns=\"http://www.w3.org/2000/svg\"/>\n", "Notes\n{source}")
   with_tool(() => {
     write_file("out.svg", before)
     expect route.save_to("out.svg") == CommandResult {}

@@ -40,6 +40,23 @@ expect_text err 'no such file or folder'
 expect_exit 2 "$PROGRAM" -o in < in
 expect_text in 'tones H:1 L'
 
+cp in other
+expect_exit 2 "$PROGRAM" -o other mistyped
+expect_text err 'would overwrite an analysis'
+cmp in other
+
+# A pipe or a device is written without being read, and so is a stream that goes to a file.
+mkfifo pipe
+timeout 20 cat pipe > piped &
+expect_exit 0 timeout 20 "$PROGRAM" in -o pipe
+wait
+cmp piped sheet.svg
+expect_exit 0 "$PROGRAM" in -o /dev/null
+echo old > log
+"$PROGRAM" in --text -o /dev/stdout >> log
+"$PROGRAM" in --text -o /dev/stderr 2>> log
+printf 'old\nba\tH:1 L\nba\tH:1 L\n' | cmp - log
+
 ln -s loop loop
 expect_exit 3 "$PROGRAM" in -o loop
 
