@@ -340,3 +340,21 @@ test "a second default, or one with two labels, exits with 1 and gives its line"
       == CommandResult { exit_code: 1, stderr: "tiers: {message}\n" }
   })
 }
+
+test "a comment after a word's tones or sounds exits with 1, and gives its line" with scenarios {
+  association = "rule Association: link tones to toneless syllables\n"
+  hashes = "title Set # 1\nword ku # la\nsounds k u . l a\ntones #H H#:2\n"
+  (input, message) = each(
+    ("{association}{kulamato}tones H # verb root\n", "line 4: '#' can't be a tone"),
+    (
+      "{hashes}word kula\nsounds k u . l a # cf. Shona\ntones H:1\n",
+      "line 6: '#' can't be a sound",
+    ),
+  )
+  with_tool(() => {
+    expect run_command("--text", input: input) == CommandResult {
+      exit_code: 1,
+      stderr: "tiers: {message}, and a comment needs its own line\n",
+    }
+  })
+}
