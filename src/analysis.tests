@@ -255,6 +255,59 @@ test "each missing domain gets one warning, in written order, after its rule's o
     ]
 }
 
+// Each of these could be taken for a sound, a tone, a domain or a part of a rule.
+table Remark | text: Str {
+  plain      | "verb"
+  full_stop  | "cf."
+  tone       | "H:1"
+  list       | "a,"
+  keyword    | "left"
+  hash       | "#"
+}
+
+test "a comment after any line but a title or a word's name is refused, with that line" (
+  phrase: PhraseSample,
+  rules: List<RuleSample>,
+  label: Label?,
+  remarks: List<Remark>,
+) {
+  source = Model.of_phrase(phrase).source(rules.first_items(2), label)
+  lines = source.lines().map(line => copy line)
+  for at, line in lines {
+    if line.starts_with("word") { continue }
+    var commented = copy lines
+    commented[at] += " # {remarks.map(remark => remark.text).join(" ")}"
+    expect refusal(commented.join("\n")).starts_with("{at + 1}: ")
+  }
+}
+
+test "wherever a sound or a tone is written, it may have a hash but can't be just that" {
+  (what, line, lines) = each(
+    ("sound", 2, "sounds _\ntones"),
+    ("sound", 2, "sounds a._.b\ntones"),
+    ("sound", 2, "sounds a\u{a0}_\tb . c\ntones"),
+    ("tone", 3, "sounds a\ntones _"),
+    ("tone", 3, "sounds a\ntones H _:1 L"),
+    ("tone", 3, "sounds a\ntones _:(1)"),
+    ("tone", 4, "sounds a\ntones\ndefault _"),
+    ("tone", 4, "sounds a\ntones\nrule A: delete H, _"),
+    ("tone", 4, "sounds a\ntones\nrule A: delete H before _"),
+    ("sound", 4, "sounds a\ntones\nrule A: link H to syllables with _"),
+    ("sound", 4, "sounds a\ntones\nrule A: link H to syllables without b, _"),
+  )
+  source = "word w\n{lines}"
+  expect refusal(source.replace("_", "#"))
+    == "{line}: '#' can't be a {what}, and a comment needs its own line"
+  for name in ["#H", "H#", "##"] { expect refusal(source.replace("_", name)) == "accepted" }
+}
+
+test "a title, or the name of a word, a rule or a domain, may have a hash on its own" {
+  read =
+    parse("title Set # 1\nrule # 2: delete H within #\nword ku # la\nsounds a\ntones\ndomains #:1")
+  expect read.title == "Set # 1" and read.rules[0].name == "# 2"
+  expect read.words[0].title == "ku # la" and read.words[0].domains.all[0].name == "#"
+}
+
 fn small_word(sound: Sound, labels: [Label]) -> WordSample {
   tones = labels.map(label => ToneSample { label, advance: 0, shape: :floating })
   WordSample { syllables: [[sound]], tones }
