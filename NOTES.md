@@ -5,6 +5,9 @@
    is in `H:1,3`? The ticket gives every toneless syllable a tone, but wherever this one stood, its
    link would cross one of H's. Splitting H in two would break rule 15. So rule 1 wins: the syllable
    stays toneless, with no warning, and the word's other syllables get their tones.
+2. Is a tone "written as just `#`" when it has links, as in `#:2`, or is named by a rule or a
+   `default` line? The ticket shows only a bare `#` on a word's lines. All of these are refused, so
+   no tone or sound is ever called `#`. A domain still may be, since the ticket doesn't name domains.
 
 ## Rules that must always hold
 1. Links between two tiers never cross, and starting links that cross are refused.
@@ -55,15 +58,15 @@
 - Spreading starts from a tone's outermost link, so it doesn't fill a gap between two of its links.
 - A list of tones that are all missing is quoted as it's written, so `delete X, X` "needs the tone X
   or X". A list of sounds that are all missing gets the same warning as any other list of sounds.
-- A rule is refused if it names what no word could have: a sound with a dot, a tone with a colon, or
-  a domain with a colon or a comma.
+- A rule is refused if it names what no word could have: a sound with a dot, a tone with a colon, a
+  sound or a tone that's just `#`, or a domain with a colon or a comma.
 - A word's syllables are evenly spaced, and they and its sounds stand still from panel to panel.
   Only tones move.
 - A tone is centered over its crossed-out lines too, so it moves only in the panel after it's cut.
   One that's set afloat goes to its home then too.
 - A deleted tone is struck through in its rule's panel, and isn't in later ones.
 - A floating tone whose label is too long for a circle gets an oval.
-- A line ends with LF or CR LF, and a lone CR is a space. A `#` later in a line is ordinary text.
+- A line ends with LF or CR LF, and a lone CR is a space.
 - Labels, sounds and domains' names are case-sensitive, and an accented letter matches however it's
   encoded.
 - In a rule, the grammar's own words, such as `final` or `tones`, are never taken as a tone's label

@@ -2,7 +2,7 @@
 import unicode
 import ./grammar
 import ./rule { Rule }
-import ./word { Mistake, Syllable, Word, is_name }
+import ./word { Mistake, Syllable, Word, is_name, refuse_hash }
 
 pub data Analysis {
   title: Text? = none,
@@ -104,7 +104,11 @@ fn Analysis.read_entry(edit self, keyword: Str, rest: Str) -> Expecting {
 }
 
 fn parse_default(text: Str) -> Text {
-  if unicode.words(text) is [label] and is_name(label) { return copy label }
+  if unicode.words(text) is [label] and is_name(label) {
+    refuse_hash(label, "tone")
+    return copy label
+  }
+
   found: Text = if text.is_empty() { "the line ends" } else { "found '{text}'" }
   fail Mistake { message: "expected one label such as L after 'default', but {found}" }
 }

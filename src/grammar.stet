@@ -6,7 +6,7 @@ import ./patterns {
 }
 import ./rule { Action, Rule }
 import ./tiers { Side }
-import ./word { Mistake, is_name }
+import ./word { Mistake, is_name, refuse_hash }
 
 const unnamed = "a rule begins with its name and a colon, as in 'Spreading: spread H right'"
 
@@ -96,7 +96,7 @@ fn Reader.tone_kind(edit self) -> ToneKind {
   }
 
   is_any = @skip("tone") or @skip("tones")
-  labels = if is_any { List<Text>() } else { @list("a tone such as H, or the word tones", ":") }
+  labels = if is_any { List<Text>() } else { @labels() }
   ToneKind { states, labels, domain: @domain_after("of") }
 }
 
@@ -160,13 +160,18 @@ fn Reader.domain_after(edit self, keyword: Str) -> Text? {
   fail @expected("a domain such as stem")
 }
 
-fn Reader.sounds(edit self) -> List<Text> { @list("sounds such as b,d,g", ".") }
+fn Reader.labels(edit self) -> List<Text> {
+  @list("tone", "a tone such as H, or the word tones", ":")
+}
+
+fn Reader.sounds(edit self) -> List<Text> { @list("sound", "sounds such as b,d,g", ".") }
 
 // In a word, `ending` ends an item of this kind. So an item that has it could never match.
-fn Reader.list(edit self, what: Str, ending: Str) -> List<Text> {
+fn Reader.list(edit self, kind: Str, what: Str, ending: Str) -> List<Text> {
   word = @peek() else fail @expected(what)
   items = word.split(',').map(item => copy item)
   if items.any(item => item.is_empty() or item.contains(ending)) { fail @expected(what) }
+  for item in items { refuse_hash(item, kind) }
   @at += 1
   items
 }

@@ -27,6 +27,7 @@ pub fn parse_syllables(text: Str) -> List<Syllable> {
       fail Mistake { message: "syllable {syllables.size + 1} has no sounds" }
     }
 
+    for sound in sounds { refuse_hash(sound, "sound") }
     syllables.push(Syllable { sounds: sounds.map(sound => copy sound) })
   }
 
@@ -45,6 +46,7 @@ pub fn parse_word(title: Str, take syllables: List<Syllable>, tones: Str) -> Wor
       fail Mistake { message: "expected a tone such as H or H:1,2, but found '{entry}'" }
     }
 
+    refuse_hash(label, "tone")
     tone_labels.push(label)
     home = if places is some(list) { place_tone(edit start, tone, label, list) } else { none }
     if not domains.add_home(home) {
@@ -104,6 +106,13 @@ fn parse_domain(entry: Str, syllable_count: Size) -> Domain {
 
 // Whether a word of the input could be a tone's label or a domain's name.
 pub fn is_name(text: Str) -> Bool { not (text.is_empty() or text.has(',') or text.has(':')) }
+
+// A hash on its own may be meant as a comment or as a boundary, so it's taken for neither.
+pub fn refuse_hash(name: Str, kind: Str) {
+  if name == "#" {
+    fail Mistake { message: "'#' can't be a {kind}, and a comment needs its own line" }
+  }
+}
 
 // Reads "2" or "2-4".
 fn parse_span(text: Str, syllable_count: Size) -> Span {
