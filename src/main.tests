@@ -358,3 +358,27 @@ test "a comment after a word's tones or sounds exits with 1, and gives its line"
     }
   })
 }
+
+test "each word that the default leaves with toneless syllables gets a warning" with scenarios {
+  input = """
+    rule Attraction: link last linked H to final syllable
+    default L
+    word kula
+    sounds k u . l a
+    tones H:1
+    word kulamato
+    sounds k u . l a . m a . t o
+    tones H:1
+    word two gaps
+    sounds t u . k a . b o . n e . r a . n a . m i
+    tones M:1,3-4,6
+    """
+
+  with_tool(() => {
+    expect run_command("--text", input: input) == CommandResult {
+      stdout: "kula\tH:1-2\nkulamato\tH:1,4\ntwo gaps\tM:1,3-4,6 L:7\n",
+      stderr: "tiers: warning: the default leaves syllables toneless in 'kulamato': 2-3\n"
+        + "tiers: warning: the default leaves syllables toneless in 'two gaps': 2,5\n",
+    }
+  })
+}
