@@ -3,6 +3,7 @@ import file_details
 import server/scenarios {
   CommandResult, check_all_or_nothing, read_file, read_file_bytes, run_command, write_file,
 }
+import ./model { Label, Model, RuleSample, WordSample }
 
 const source = "word ba\nsounds b a\ntones H:1 L\n"
 
@@ -379,6 +380,35 @@ test "each word that the default leaves with toneless syllables gets a warning" 
       stdout: "kula\tH:1-2\nkulamato\tH:1,4\ntwo gaps\tM:1,3-4,6 L:7\n",
       stderr: "tiers: warning: the default leaves syllables toneless in 'kulamato': 2-3\n"
         + "tiers: warning: the default leaves syllables toneless in 'two gaps': 2,5\n",
+    }
+  })
+}
+
+test "with a default, every syllable ends with a tone or is named in a warning" (
+  first: WordSample,
+  others: List<WordSample>,
+  samples: List<RuleSample>,
+  default_label: Label?,
+  is_text: Bool,
+) with scenarios {
+  rules = samples.first_items(3)
+  words = [Model.of(first)] + others.first_items(5).map(Model.of)
+  input = words[0].source(rules, default_label) + words[1..].map(word => word.source([])).join("")
+
+  var warnings = rules.flat_map(rule => rule.warnings(words))
+  for word in words {
+    label = default_label else break
+    var surface = copy word
+    for rule in rules { _ = surface.apply(rule) }
+    _ = surface.fill(label)
+    if surface.toneless_warning() is some(warning) { warnings.push(warning) }
+  }
+
+  parsed = analysis.parse(input)
+  with_tool(() => {
+    expect run_command(if is_text { "--text" } else { "" }, input: input) == CommandResult {
+      stdout: if is_text { listing.write(parsed) } else { sheet.draw(parsed, none) },
+      stderr: warnings.map(warning => "tiers: warning: {warning}\n").join(""),
     }
   })
 }

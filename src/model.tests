@@ -374,6 +374,26 @@ pub fn Model.fill(edit self, label: Label) -> Text {
   @written(before, [])
 }
 
+// Returns the warning for a word that the default has been through, if any syllable has no tone.
+pub fn Model.toneless_warning(self) -> Text? {
+  var runs = List<Run>()
+  for syllable in 0..@syllables.size {
+    if @tones.any(tone => tone.links.has(syllable)) { continue }
+    if runs.last()?.last == syllable - 1 {
+      runs[runs.size - 1].last = syllable
+    } else {
+      runs.push(Run { first: syllable, last: syllable })
+    }
+  }
+
+  if runs.is_empty() { return none }
+  places = runs.map(run => {
+    if run.first == run.last { "{run.first + 1}" } else { "{run.first + 1}-{run.last + 1}" }
+  })
+
+  "the default leaves syllables toneless in 'w': {places.join(",")}"
+}
+
 pub fn Model.still(self) -> Text { @written(self, []) }
 
 fn Model.written(self, before: Model, deleted: [Int]) -> Text {
