@@ -1,11 +1,7 @@
 # Notes
 
 ## Open questions about the spec
-1. What should the default do with a toneless syllable between two links of one tone, as the second
-   is in `H:1,3`? The ticket gives every toneless syllable a tone, but wherever this one stood, its
-   link would cross one of H's. Splitting H in two would break rule 15. So rule 1 wins: the syllable
-   stays toneless, with no warning, and the word's other syllables get their tones.
-2. Is a tone "written as just `#`" when it has links, as in `#:2`, or is named by a rule or a
+1. Is a tone "written as just `#`" when it has links, as in `#:2`, or is named by a rule or a
    `default` line? The ticket shows only a bare `#` on a word's lines. All of these are refused, so
    no tone or sound is ever called `#`. A domain still may be, since the ticket doesn't name domains.
 
@@ -20,8 +16,8 @@
 7. A rule picks a tone just when every neighbor that it describes stands where the rule says. Each
    `after` is one tone further left than the last, and each `before` one further right.
 8. Every tone, sound or domain that a rule names, and that no word has, is named in a warning, and
-   no other is. The default's label doesn't count as a tone that a word has. Warnings change neither
-   the sheet nor the exit code.
+   no other is. The default's label doesn't count as a tone that a word has. No warning of any
+   kind changes the sheet, the text or the exit code.
 9. Domains of one name never overlap. A tone's home never changes, homes never run backward along
    the tier, and in a word with domains every tone has one, except the default's.
 10. A rule `within` a domain changes only that domain's tones, and only their links to its
@@ -43,6 +39,7 @@
 18. An analysis with no `default` line gives the sheet and the text that it gave before there was
     one.
 19. `-o` never changes a file that begins like an analysis.
+20. With a default, every syllable ends with a tone or is named in a warning.
 
 ## Other rules that a user would notice
 - A rule picks all of its tones before it changes any, so `delete H after H` leaves one H of three.

@@ -127,7 +127,8 @@ Some familiar rules:
     rule Stem Meeussen: delete initial H of stem after adjacent H
 
 Each list in a rule that names tones or sounds that no word in the file has gets one warning on
-standard error, in the order that the lists are written. The sheet and the exit code stay the same.
+standard error, in the order that the lists are written. No warning changes the sheet, the text or
+the exit code.
 
     tiers: warning: the rule 'Blocking' names sounds that no word has: d, g
     tiers: warning: the rule 'Erasure' names tones that no word has: Lo
@@ -147,12 +148,17 @@ One line such as this may stand wherever a rule may. It takes exactly one label.
 After the last rule, each toneless syllable gets a new tone of its own with that label, in a panel
 headed "Default". examples/bantu.tiers has one.
 - A syllable between two links of one tone stays toneless, as the second does in `H:1,3`, since its
-  link would cross one of those.
+  link would cross one of those. Each word with such syllables gets one warning, after all others.
 - Floating tones stay afloat. Between the same linked tones, or at the same end of the tier, they
   come before the new ones. In a word with domains, though, a new tone goes ahead of those whose
   homes are to the right of its syllable.
 - No rule sees the new tones. They have no homes, and warnings don't count their label as a tone
   that a word has.
+
+The warning gives the syllables as `--text` would. The Default panel still says "does not apply" if
+it adds no tone.
+
+    tiers: warning: the default leaves syllables toneless in 'kulamato': 2-3
 
 ## What's proved, and what's tested
 The proofs hold for every word and rule, whenever the program finishes. They start after the file
@@ -216,7 +222,8 @@ Only tested:
 - That `--text` lists the surface panel's tones.
 - That old analyses draw the same sheets as they used to. Five are checked byte for byte: three from
   before there were domains, and two more from before there was a default.
-- That the warnings name just the tones, sounds and domains that no word has.
+- That the warnings name just the tones, sounds and domains that no word has, and the syllables that
+  the default leaves toneless, and that they change neither the output nor the exit code.
 - The command line, and that a failed or interrupted save leaves the old sheet or the whole new one.
 - That the check before a save refuses just the input and the files that begin like an analysis.
 

@@ -1,15 +1,18 @@
 // Lists each word's surface tones as text, for analyses whose sheets would be too wide to read.
 import ./analysis { Analysis }
-import ./derivation
+import ./derivation { ignore_surface }
 import ./panel { Panel }
+import ./word { Word }
 
 // Each word gets a line with its name, a tab and its tones.
-pub fn write(analysis: Analysis) -> Text {
+pub fn write(analysis: Analysis, on_surface: fn(Word, Panel) = ignore_surface) -> Text {
   var text = ""
   for word in analysis.words {
     steps = derivation.derive(word, analysis.rules, analysis.default_label)
+    surface = steps[steps.size - 1].panel
+    on_surface(word, surface)
     name = word.title.replace("\t", " ").replace("\r", " ")
-    text.add("{name}\t{tones_of(steps[steps.size - 1].panel, word.tone_labels)}\n")
+    text.add("{name}\t{tones_of(surface, word.tone_labels)}\n")
   }
 
   text
@@ -26,11 +29,16 @@ fn tones_of(surface: Panel, labels: [Text]) -> Text {
 }
 
 fn entry(label: Str, syllables: [Size]) -> Text {
-  var text = copy label
+  if syllables.is_empty() { copy label } else { "{label}:{places(syllables)}" }
+}
+
+// Writes syllables, which have to be in order, as in "1-2,4".
+pub fn places(syllables: [Size]) -> Text {
+  var text = ""
   for at, syllable in syllables {
     is_joined = at > 0 and syllables[at - 1] == syllable - 1
     if not is_joined {
-      text.add("{if at == 0 { ":" } else { "," }}{syllable + 1}")
+      text.add("{if at == 0 { "" } else { "," }}{syllable + 1}")
     } else if syllables.get(at + 1) != syllable + 1 {
       text.add("-{syllable + 1}")
     }

@@ -176,6 +176,19 @@ pub fn Panel.span(self, tone: Size) -> (Size, Size)? {
   (try syllables.min(), try syllables.max())
 }
 
+// Returns the syllables that the panel leaves with no tone, from left to right.
+pub fn Panel.toneless(self, syllable_count: Size) -> List<Size> {
+  claim every syllable: Size {
+    result.has(syllable)
+      == (syllable < syllable_count
+        and every link, mark in @lines { link.syllable != syllable or mark == :removed })
+  }
+
+  toned =
+    Set.of(@lines.filter_map((link, mark) => if mark == :removed { none } else { link.syllable }))
+  List.filled_by(syllable_count, at => Size(at)).filter(syllable => not toned.has(syllable))
+}
+
 fn tone_mark(after: Tiers, tone: Size) -> ToneMark {
   if after.links.any(link => link.tone == tone) { return :linked }
   if after.tones.has(tone) { :floating } else { :deleted }

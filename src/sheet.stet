@@ -2,11 +2,12 @@
 import markup
 import unicode/wrapping
 import ./analysis { Analysis }
-import ./derivation { Step }
+import ./derivation { Step, ignore_surface }
 import ./diagram { Levels }
 import ./ink { Point, Style }
 import ./layout { Layout, circle_radius }
 import ./measure { text_width }
+import ./panel { Panel }
 import ./word { Word }
 
 pub type Columns = Int where it >= 1, "must be at least 1"
@@ -24,7 +25,11 @@ const usual_row_width = 1100
 type Sheet { marks: List<Html> = [], width: Int = 0, bottom: Int = margin }
 
 // Without `columns`, a row has as many panels as fit on a screen.
-pub fn draw(analysis: Analysis, columns: Columns?) -> Text {
+pub fn draw(
+  analysis: Analysis,
+  columns: Columns?,
+  on_surface: fn(Word, Panel) = ignore_surface,
+) -> Text {
   var sheet = Sheet {}
   if analysis.title is some(title) {
     sheet.add_heading(title, :title)
@@ -32,8 +37,10 @@ pub fn draw(analysis: Analysis, columns: Columns?) -> Text {
   }
 
   for word in analysis.words {
+    steps = derivation.derive(word, analysis.rules, analysis.default_label)
+    on_surface(word, steps[steps.size - 1].panel)
     sheet.add_heading(word.title, :word)
-    sheet.add_word(word, derivation.derive(word, analysis.rules, analysis.default_label), columns)
+    sheet.add_word(word, steps, columns)
   }
 
   sheet.add_key()
