@@ -412,3 +412,27 @@ test "with a default, every syllable ends with a tone or is named in a warning" 
     }
   })
 }
+
+test "a sound with IPA's g doesn't match the keyboard's, and gets a warning" with scenarios {
+  rule = "rule Blocking: spread H right onto syllables without g\n"
+  typed = "word typed\nsounds b a . g a . l a\ntones H:1\n"
+  pasted = "word pasted\nsounds b a . \u{261} a . l a\ntones H:1\n"
+  with_tool(() => {
+    expect run_command("--text", input: "{rule}{typed}{pasted}") == CommandResult {
+      stdout: "typed\tH:1\npasted\tH:1-3\n",
+      stderr: "tiers: warning: the sound \u{261} in 'pasted' is not the same as g in 'typed'\n",
+    }
+  })
+}
+
+test "a domain's name in another case doesn't match, and gets a warning" with scenarios {
+  rule = "rule Spreading: spread H right within noun\n"
+  first = "word first\nsounds b a . k u . l a\ntones H:1\ndomains noun:1-3\n"
+  second = "word second\nsounds b a . k u . l a\ntones H:1\ndomains Noun:1-3\n"
+  with_tool(() => {
+    expect run_command("--text", input: "{rule}{first}{second}") == CommandResult {
+      stdout: "first\tH:1-3\nsecond\tH:1\n",
+      stderr: "tiers: warning: the domain Noun in 'second' is not the same as noun in 'first'\n",
+    }
+  })
+}
