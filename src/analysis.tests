@@ -255,6 +255,51 @@ test "each missing domain gets one warning, in written order, after its rule's o
     ]
 }
 
+// Spellings with the same `as_sound` differ only by their kind of g, and those with the same
+// `as_domain` only by case. Unicode has one character for g with an accent, but none for IPA's.
+table Spelling     | text: Str         | as_sound: Int | as_domain: Int {
+  g                | "g"               | 1             | 1
+  ipa              | "\u{261}"         | 1             | 2
+  capital          | "G"               | 2             | 1
+  both_typed       | "gŋg"             | 3             | 3
+  one_pasted       | "gŋ\u{261}"       | 3             | 4
+  both_pasted      | "\u{261}ŋ\u{261}" | 3             | 5
+  capital_eng      | "gŊg"             | 4             | 3
+  capitals         | "GŊG"             | 5             | 3
+  accented         | "\u{1f5}"         | 6             | 6
+  accented_ipa     | "\u{261}\u{301}"  | 6             | 7
+  accented_capital | "\u{1f4}"         | 7             | 6
+}
+
+type Spellings = List<Spelling> where it.size <= 4
+
+test "each later spelling of a sound or a domain is compared once with the earliest, in order" (
+  words: List<(Spellings, Spellings)>,
+) {
+  var source = "word plain\nsounds a\ntones g \u{261} G\n"
+  var uses = List<(Text, Int, Text, Int)>()
+  for number, (sounds, domains) in words {
+    source += "word w{number}\nsounds a {sounds.map(sound => sound.text).join(" ")} . a . a . a\ntones\n"
+    if not domains.is_empty() { source += "domains" }
+    for at, domain in domains { source += " {domain.text}:{at + 1}" }
+    source += "\n"
+    for sound in sounds { uses.push(("sound", sound.as_sound, sound.text, number)) }
+    for domain in domains { uses.push(("domain", domain.as_domain, domain.text, number)) }
+  }
+
+  var expected: List<Text> = ["the rule 'A' needs the tone X, which no word has"]
+  for at, (kind, family, text, number) in uses {
+    earlier = uses[..at].filter(other => other.0 == kind and other.1 == family)
+    (_, _, first_text, first_number) = earlier.first() else continue
+    if earlier.any(other => other.2 == text) { continue }
+    expected.push(
+      "the {kind} {text} in 'w{number}' is not the same as {first_text} in 'w{first_number}'"
+    )
+  }
+
+  expect parse("{source}rule A: delete X").warnings() == expected
+}
+
 // Each of these could be taken for a sound, a tone, a domain or a part of a rule.
 table Remark | text: Str {
   plain      | "verb"

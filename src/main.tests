@@ -436,3 +436,28 @@ test "a domain's name in another case doesn't match, and gets a warning" with sc
     }
   })
 }
+
+test "the rules' warnings come first, then the spellings', and then the default's" with scenarios {
+  input = """
+    default L
+    word a
+    sounds g . g . g
+    tones H:1,3
+    domains stem:1 Stem:1
+    word b
+    sounds \u{261}
+    tones
+    rule Erasure: delete X
+    """
+
+  with_tool(() => {
+    expect run_command("-o out.svg", input: input) == CommandResult {
+      stderr: "tiers: warning: the rule 'Erasure' needs the tone X, which no word has\n"
+        + "tiers: warning: the domain Stem in 'a' is not the same as stem in 'a'\n"
+        + "tiers: warning: the sound \u{261} in 'b' is not the same as g in 'a'\n"
+        + "tiers: warning: the default leaves syllables toneless in 'a': 2\n",
+    }
+
+    expect read_file("out.svg") == sheet.draw(analysis.parse(input), none)
+  })
+}
