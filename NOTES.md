@@ -16,8 +16,8 @@
 7. A rule picks a tone just when every neighbor that it describes stands where the rule says. Each
    `after` is one tone further left than the last, and each `before` one further right.
 8. Every tone, sound or domain that a rule names, and that no word has, is named in a warning, and
-   no other is. The default's label doesn't count as a tone that a word has. No warning of any
-   kind changes the sheet, the text or the exit code.
+   no other is said to be missing. The default's label doesn't count as a tone that a word has. No
+   warning of any kind changes the sheet, the text or the exit code.
 9. Domains of one name never overlap. A tone's home never changes, homes never run backward along
    the tier, and in a word with domains every tone has one, except the default's.
 10. A rule `within` a domain changes only that domain's tones, and only their links to its
@@ -75,6 +75,8 @@
 - A word with no domains may give homes. They mustn't run backward, and they change nothing.
 - A rule `within` a name picks its tones in all of those domains before it changes any.
 - A domain that a rule names twice gets one warning.
+- Warnings about look-alike sounds and domains are mixed, word by word, and both spellings may be in
+  one word. A `g` counts even under an accent, so `ǵ` is compared with `ɡ́`.
 - The rows of brackets are in the order that their names first appear on the `domains` line.
 - Floating tones that stand together and share a home are centered on it as a group. A word's
   syllables move apart until each such group fits over one, and each domain's name under its

@@ -140,6 +140,18 @@ After a rule's other warnings comes one for each domain that it names and no wor
 
     tiers: warning: the rule 'Melody' needs the domain stem, which no word has
 
+Names have to match exactly. So after the rules' warnings, and whatever the rules name, come those
+for sounds that differ only by `g` and IPA's `ɡ` (U+0261), as `ŋg` and `ŋɡ` do, and for domains'
+names that differ only by case. Each later spelling gets one, in the file's order, which compares it
+with the earliest and names the first word that has each.
+
+    tiers: warning: the sound ɡ in 'pasted' is not the same as g in 'typed'
+    tiers: warning: the domain Noun in 'second' is not the same as noun in 'first'
+
+No other slip is looked for: not other look-alikes, such as `:` and `ː` or a Cyrillic `а`, nor a
+missing accent, the case of a sound or a tone, or a missing `domains` line. Case goes by Unicode's
+default rules, which pair `ß` with `ss`, but not Turkish `ı` with `I`.
+
 ### A default tone
 One line such as this may stand wherever a rule may. It takes exactly one label.
 
@@ -222,8 +234,9 @@ Only tested:
 - That `--text` lists the surface panel's tones.
 - That old analyses draw the same sheets as they used to. Five are checked byte for byte: three from
   before there were domains, and two more from before there was a default.
-- That the warnings name just the tones, sounds and domains that no word has, and the syllables that
-  the default leaves toneless, and that they change neither the output nor the exit code.
+- That the warnings name just the tones, sounds and domains that no word has, the spellings that
+  look alike, and the syllables that the default leaves toneless, and that they change neither the
+  output nor the exit code.
 - The command line, and that a failed or interrupted save leaves the old sheet or the whole new one.
 - That the check before a save refuses just the input and the files that begin like an analysis.
 

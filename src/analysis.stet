@@ -2,6 +2,7 @@
 import unicode
 import ./grammar
 import ./rule { Rule }
+import ./spellings
 import ./word { Mistake, Syllable, Word, is_name, refuse_hash }
 
 pub data Analysis {
@@ -140,7 +141,7 @@ pub fn Analysis.warnings(self) -> List<Text> {
     for fault in faults { warnings.push("the rule '{rule.name}' {fault}") }
   }
 
-  warnings
+  warnings + spellings.warnings(@words)
 }
 
 fn unknown_tones(labels: [Text], known: Set<Text>) -> Text? {
