@@ -211,6 +211,33 @@ test "each Mende noun has its bracket, and starts with its melody over that" {
   expect melodies == ["L H L", "H L"]
 }
 
+// Returns the syllables, counted from 1, that each of a panel's tones is nearest to.
+fn nearest_syllables(frame: Frame) -> List<List<Int>> {
+  marks_of(frame, "tone").map(tone => {
+    distances = marks_of(frame, "syllable").map(syllable => (syllable.start.x - tone.start.x).abs())
+    List
+      .filled_by(distances.size, at => at + 1)
+      .filter(number => distances[number - 1] == distances.min())
+  })
+}
+
+test "a noun's floating tones stand over the noun, and not over the verb beside it" {
+  source = """
+    word first
+    sounds b a . k u . l a
+    tones H:1 L:(1) H:3
+    domains noun:1 verb:2-3
+    word second
+    sounds b a . k u . l a
+    tones H:1 L:(3) H:(3) L:3
+    domains verb:1-2 Noun:3
+    """
+
+  frames = svg.read(sheet.draw(analysis.parse(source), none)).frames
+  for frame in frames[..2] { expect nearest_syllables(frame) == [[1], [1], [3]] }
+  for frame in frames[2..] { expect nearest_syllables(frame) == [[1], [3], [3], [3]] }
+}
+
 test "the key names each kind of mark, just after a sample of it" {
   page = svg.read(sheet.draw(analysis.parse(mende), none))
   bottom = page.frames[page.frames.size - 1].border.bottom
