@@ -167,6 +167,22 @@ fn Picture.check_homes(self, homes: [Int], slot: Int) {
   }
 }
 
+// A tone with no lines is nearer its home than any other syllable, unless it has to stand beyond a
+// tone whose lines are centered beyond that home.
+fn Picture.check_nearest(self, homes: [Int]) {
+  for at, tone in @tones {
+    if @tone_lines.any(line => line.upper == at) { continue }
+    is_cut_off = @tone_lines.any(line => {
+      below = lines_from(@tone_lines, line.upper)
+      way = (below[0].lower + below[below.size - 1].lower - 2 * homes[at]).sign()
+      way == (at - line.upper).sign()
+    })
+
+    distances = @syllables.map(syllable => (syllable.start.x - tone.start.x).abs())
+    expect is_cut_off or distances.count(distance => distance <= distances[homes[at]]) == 1
+  }
+}
+
 // Each panel shows the tones that the rules before its own have left.
 fn check_homes(panels: [Picture], model: Model, rules: [RuleSample], default_label: Label?) {
   radius =
@@ -175,7 +191,9 @@ fn check_homes(panels: [Picture], model: Model, rules: [RuleSample], default_lab
   for at, panel in panels {
     if 2 <= at < rules.size + 2 { _ = current.apply(rules[at - 2]) }
     if at == rules.size + 1 and default_label is some(label) { _ = current.fill(label) }
-    panel.check_homes(current.tones.map(tone => tone.home), 2 * radius + 4)
+    homes = current.tones.map(tone => tone.home)
+    panel.check_homes(homes, 2 * radius + 4)
+    panel.check_nearest(homes)
   }
 }
 
