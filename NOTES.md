@@ -26,9 +26,12 @@
     do to that domain as a word alone.
 12. Every panel has a labelled bracket under the sounds of each domain, and no bracket or label
     overlaps another.
-13. In a word with domains, floating tones stand as near their homes as order and spacing allow.
+13. In a word with domains, floating tones stand as near their homes as order and spacing allow. A
+    tone with no lines is centered nearer its home than any other syllable, wherever wider spacing
+    can achieve that, and the syllables move no further apart than is needed.
 14. An analysis with no domains, homes, `within` or `of` draws the sheet that it drew before those
-    were added, even if it has a tone or a sound called `of` or `within`.
+    were added, even if it has a tone or a sound called `of` or `within`. But one that's called `#`
+    is refused.
 15. The default only adds. Every tone and link that the rules left stays, and no syllable that had a
     tone gains another.
 16. After the last rule, the default gives each toneless syllable a new tone of its own, unless its
@@ -37,7 +40,7 @@
     default's. But in a word with domains, a new tone goes ahead of those whose homes are to the
     right of its syllable.
 18. An analysis with no `default` line gives the sheet and the text that it gave before there was
-    one.
+    one, unless rule 13 moves its syllables apart or it has a tone or a sound called `#`.
 19. `-o` never changes a file that begins like an analysis.
 20. With a default, every syllable ends with a tone or is named in a warning.
 
@@ -81,6 +84,8 @@
 - Floating tones that stand together and share a home are centered on it as a group. A word's
   syllables move apart until each such group fits over one, and each domain's name under its
   bracket.
+- A floating tone between two tones of a contour moves with them. If its home is another syllable,
+  only some spacings put it nearest there, and a wider one that the word needs for anything else wins.
 - `--text` writes a tab or a lone CR in a word's name as a space, so each line has just one tab. It
   ignores `--columns`.
 - A default label that's longer than a word's own spaces out all of that word's panels, but only if

@@ -68,6 +68,14 @@ Every panel draws each domain as a labelled bracket under its sounds, with a row
 word with domains, floating tones stand as near their homes as order and spacing allow.
 examples/phrases.tiers shows both.
 
+The syllables of such a word move apart, evenly and in all of its panels, until each tone with no
+lines is centered nearer its home than any other syllable.
+- They move no further than that, in steps of two pixels. So a tone may be only just on its home's
+  side of the halfway point, with its circle reaching over the next bracket.
+- Order still comes first. In `H:1-3 L:(1)`, the L has to follow an H that's centered over syllable
+  2, so no spacing would bring it home, and the syllables don't move for it.
+- A tone with a line, even a crossed-out one, is placed by its lines and not by its home.
+
 ## Rules
 Every rule applies once to every word, in the order that they're written. Brackets mark what's
 optional, and a rule that names no syllables accepts any.
@@ -227,13 +235,16 @@ Only tested:
   it stands, and compare them with the model.
 - That a tone with one line stands over its syllable, that a contour's tones are centered together,
   and that no lines cross between syllables and sounds.
+- That a tone with no lines is nearer its home than any other syllable wherever wider spacing can
+  bring it there, and that the syllables move no further apart than that needs.
 - That each domain's bracket is under just its sounds, in its name's row, and that no bracket or
   label overlaps another.
 - That panels stand in order under their word's name with the right captions, and that no panel or
   writing overlaps another or is cut off by the sheet's edge.
 - That `--text` lists the surface panel's tones.
-- That old analyses draw the same sheets as they used to. Five are checked byte for byte: three from
-  before there were domains, and two more from before there was a default.
+- That old analyses draw the same sheets as they used to, unless a floating tone needs more room.
+  Five are checked byte for byte: three from before there were domains, and two more from before
+  there was a default.
 - That the warnings name just the tones, sounds and domains that no word has, the spellings that
   look alike, and the syllables that the default leaves toneless, and that they change neither the
   output nor the exit code.

@@ -156,8 +156,10 @@ pub fn Layout.of(word: Word, panels: [Panel]) -> Layout {
   var half_pitch = max(half_slot, most_sounds * half_sound + gap_between_syllables / 2)
   half_pitch = max(half_pitch, half_pitch_for_names(word.domains.all))
   homes = panels.map(panel => homing.homes_to_seek(panel, word.domains))
-  for sought in homes {
+  for at, sought in homes {
     half_pitch = max(half_pitch, homing.least_half_pitch(sought, half_slot))
+    half_pitch =
+      homing.widen(rows[at], sought, word.syllables.size, Spacing { half_pitch, half_slot })
   }
 
   for at, row in rows {

@@ -115,6 +115,19 @@ pub fn ToneRow.least_half_pitch(self, half_slot: Int) -> Int {
   least
 }
 
+// Where a tone stands if it's packed against a cluster, or is inside one. That's `anchor` half
+// pitches and `offset` half slots from the first syllable.
+pub data Stop { anchor: Int, offset: Int }
+
+fn Cluster.stop(self, at: Int) -> Stop { Stop { anchor: @anchor, offset: 2 * at - @first - @last } }
+
+// Returns how far left and how far right the clusters let a tone with no lines go.
+pub fn ToneRow.stops(self, at: Int) -> (Stop?, Stop?) {
+  left = @clusters.get(@clusters.partition_point(cluster => cluster.first < at) - 1)
+  right = @clusters.get(@clusters.partition_point(cluster => cluster.last < at))
+  (left?.stop(at), right?.stop(at))
+}
+
 // Returns the position of each tone's center.
 pub fn ToneRow.place(self, syllable_count: Size, spacing: Spacing) -> List<Int> {
   proved require @fits(spacing.half_pitch, spacing.half_slot)
