@@ -126,3 +126,33 @@ awk 'BEGIN {
   for (i = 1; i < 9000; i += 3) printf "%sL:%d H L:%d M:%d", i == 1 ? "\t" : " ", i, i + 1, i + 2
   print ""
 }' | cmp - surface.txt
+
+# Each noun has a syllable that the default can't reach, a floating tone that's pushed aside, and a
+# sound that's spelled both ways.
+awk 'BEGIN {
+  printf "default L\nword w\nsounds a"
+  for (i = 1; i < 9000; i += 3) printf "%s g%d . ɡ%d . a", i == 1 ? "" : " .", i, i
+  printf "\ntones"
+  for (i = 1; i < 9000; i += 3) printf " H:%d,%d L:(%d)", i, i + 2, i + 1
+  printf "\ndomains"
+  for (i = 1; i < 9000; i += 3) printf " noun:%d-%d", i, i + 2
+  print ""
+}' > warned.tiers
+timeout 40 "$PROGRAM" warned.tiers -o sheet.svg 2> warnings.txt
+expect_count floating $((3 * 3000 + 1))
+awk -v q="'" 'BEGIN {
+  w = q "w" q
+  for (i = 1; i < 9000; i += 3) {
+    printf "tiers: warning: the sound ɡ%d in %s is not the same as g%d in %s\n", i, w, i, w
+  }
+  printf "tiers: warning: the default leaves syllables toneless in %s: 2", w
+  for (i = 5; i < 9000; i += 3) printf ",%d", i
+  print ""
+}' | cmp - warnings.txt
+
+# An analysis is known for one even after 20 MB of comments.
+{ yes '# Some remarks here' | head -n 1000000; echo 'word'; } > remarks.tiers
+code=0
+timeout 40 "$PROGRAM" default.tiers --text -o remarks.tiers 2> refusal.txt || code=$?
+[ "$code" = 2 ]
+[ "$(tail -n 1 remarks.tiers)" = word ]
