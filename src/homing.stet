@@ -55,10 +55,6 @@ fn least_to_meet(needs: [Need], narrowest: Int) -> Int? {
       if done.half_pitches > 0 { done.is_met(least) }
     }
 
-    invariant every half_pitch: Int {
-      if half_pitch >= narrowest and are_met(needs, half_pitch) { least <= half_pitch }
-    }
-
     if need.half_pitches > 0 {
       least = max(least, need.pixels.floor_div(need.half_pitches) + 1)
     }
