@@ -4,6 +4,9 @@
 1. Is a tone "written as just `#`" when it has links, as in `#:2`, or is named by a rule or a
    `default` line? The ticket shows only a bare `#` on a word's lines. All of these are refused, so
    no tone or sound is ever called `#`. A domain still may be, since the ticket doesn't name domains.
+2. Should `-o` replace a file that it can't read? The ticket has other files written as before, but
+   this one might be an analysis. So rule 19 wins: unless it's empty, it's left alone, and the exit
+   code is 3.
 
 ## Rules that must always hold
 1. Links between two tiers never cross, and starting links that cross are refused.
@@ -85,7 +88,8 @@
   syllables move apart until each such group fits over one, and each domain's name under its
   bracket.
 - A floating tone between two tones of a contour moves with them. If its home is another syllable,
-  only some spacings put it nearest there, and a wider one that the word needs for anything else wins.
+  only some spacings put it nearest there, and a wider one that the word needs for anything else
+  wins.
 - `--text` writes a tab or a lone CR in a word's name as a space, so each line has just one tab. It
   ignores `--columns`.
 - A default label that's longer than a word's own spaces out all of that word's panels, but only if

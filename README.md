@@ -43,9 +43,9 @@ sound, and dots separate syllables. A tone's label is any text without a space, 
 After it come the syllables that it starts out linked to, as in `H:2`, `H:1-3` or `H:1,3`. With
 none, it floats.
 
-A comment needs its own line. Since `#` might also mean a boundary, a sound or a tone that's just `#`
-is a mistake, whether it's in a word, as in `#` or `#:2`, in a rule or in a `default` line. Nothing
-else is taken for a comment. `#H` and `H#` are labels, so `tones H #verb root` has three tones, and
+A comment needs its own line. Since `#` might also mean a boundary, a sound or a tone that's just
+`#` is a mistake, even with links, as in `#:2`, or in a rule or a `default` line. Nothing else is
+suspected of being a comment. `#H` and `H#` are labels, so `tones H #verb root` has three tones, and
 a `#` is ordinary text in a title and in the name of a word, a rule or a domain.
 
 ### Domains
