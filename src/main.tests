@@ -461,3 +461,123 @@ test "the rules' warnings come first, then the spellings', and then the default'
     expect read_file("out.svg") == sheet.draw(analysis.parse(input), none)
   })
 }
+
+test "tones can link from the right, and the one that's left over floats" with scenarios {
+  input = """
+    rule Association: link tones to toneless syllables from right
+    rule Spreading: spread tones left onto toneless syllables
+    word leftward
+    sounds k u . l a . m a . t o
+    tones L H
+    word one too many
+    sounds k u . l a
+    tones L H L
+    """
+
+  with_tool(() => {
+    expect run_command("- --text", input: input)
+      == CommandResult { stdout: "leftward\tL:1-3 H:4\none too many\tL H:1 L:2\n" }
+  })
+}
+
+test "a low tone that spreading displaces floats, is erased or keeps its other link"
+    with scenarios {
+  input = """
+    rule High Spread: spread H right by 1
+    rule Low Delinking: detach L from contour syllables
+    rule Stray Erasure: delete final floating L
+    word downstep
+    sounds k u . l a . t o
+    tones H:1 L:2 H:3
+    word erased
+    sounds k u . l a
+    tones H:1 L:2
+    word still linked
+    sounds k u . l a . t o
+    tones H:1 L:2-3
+    """
+
+  with_tool(() => {
+    expect run_command("--text", input: input)
+      == CommandResult { stdout: "downstep\tH:1-2 L H:3\nerased\tH:1-2\nstill linked\tH:1-2 L:3\n" }
+  })
+}
+
+test "`link last H` picks the last floating H, and docking ignores a tone's home" with scenarios {
+  input = """
+    rule Attraction: link last H to penultimate syllable
+    rule Docking: link floating tones to any syllable
+    word linked
+    sounds k u . l a . m a . t o
+    tones H:1
+    word last floating
+    sounds k u . l a . m a . t o
+    tones H H:4
+    word far from home
+    sounds k u . l a . m a . t o
+    tones L:(4)
+    domains word:1-2 word:3-4
+    """
+
+  with_tool(() => {
+    expect run_command("--text", input: input)
+      == CommandResult { stdout: "linked\tH:1\nlast floating\tH:3 H:4\nfar from home\tL:1\n" }
+  })
+}
+
+test "an earlier word's toneless syllables are warned of after a later word's spellings"
+    with scenarios {
+  input = """
+    default L
+    word gala
+    sounds g a . l a . m a
+    tones H:1,3
+    domains stem:1-3
+    word ga
+    sounds \u{261} a
+    tones
+    domains Stem:1
+    rule Erasure: delete X
+    """
+
+  with_tool(() => {
+    expect run_command("--text", input: input) == CommandResult {
+      stdout: "gala\tH:1,3\nga\tL:1\n",
+      stderr: "tiers: warning: the rule 'Erasure' needs the tone X, which no word has\n"
+        + "tiers: warning: the sound \u{261} in 'ga' is not the same as g in 'gala'\n"
+        + "tiers: warning: the domain Stem in 'ga' is not the same as stem in 'gala'\n"
+        + "tiers: warning: the default leaves syllables toneless in 'gala': 2\n",
+    }
+  })
+}
+
+test "notes are saved over if only a later line begins with a keyword" with scenarios {
+  with_tool(() => {
+    write_file("notes", "# Old notes\nTitle page\nword list\n")
+    expect run_command("in --text -o notes") == CommandResult {}
+    expect read_file("notes") == "ba\tH:1 L\n"
+  })
+}
+
+test "a tone may be called `of`, a sound `within` and a domain `#`" with scenarios {
+  input = """
+    rule Odd Names: spread of right onto syllables with within within #
+    word odd names
+    sounds a . within . within . within
+    tones of:1 #H:(4)
+    domains #:1-3
+    """
+
+  with_tool(() => {
+    expect run_command("--text", input: input) == CommandResult { stdout: "odd names\tof:1-3 #H\n" }
+  })
+}
+
+test "a hash among a rule's tones exits with 1, and gives its line" with scenarios {
+  with_tool(() => {
+    expect run_command("--text", input: "{source}rule Erasure: delete H, #\n") == CommandResult {
+      exit_code: 1,
+      stderr: "tiers: line 4: '#' can't be a tone, and a comment needs its own line\n",
+    }
+  })
+}
