@@ -2,7 +2,6 @@
 import unicode
 import ./grammar
 import ./rule { Rule }
-import ./spellings
 import ./word { Mistake, Syllable, Word, is_name, refuse_hash }
 
 pub data Analysis {
@@ -115,49 +114,3 @@ fn parse_default(text: Str) -> Text {
 }
 
 fn lacks(title: Str, keyword: Str) -> Text { "the word '{title}' needs a {keyword} line next" }
-
-// A misspelled tone, sound or domain reads as a name of its own, and then never matches. That's
-// only worth a warning, since one set of rules may be tried on different words.
-pub fn Analysis.warnings(self) -> List<Text> {
-  var tones = Set<Text>(), sounds = Set<Text>(), domains = Set<Text>()
-  for word in @words {
-    tones.extend(word.tone_labels)
-    for syllable in word.syllables { sounds.extend(syllable.sounds) }
-    for domain in word.domains.all { domains.add(domain.name) }
-  }
-
-  var warnings = List<Text>()
-  for rule in @rules {
-    kinds = [rule.tones.kind] + rule.tones.neighbors.map(neighbor => neighbor.kind)
-    named = kinds.map(kind => copy kind.domain) + [rule.syllables.domain, rule.within]
-    faults = kinds.filter_map(kind => unknown_tones(kind.labels, tones))
-      + rule.syllables.tests.filter_map(test => match test {
-        :has_any(names) | :has_none(names) => unknown_names("sounds", names, sounds)
-        :state(_) | :at(_) => none
-      })
-      + missing(named.filter_map(name => name), domains)
-        .map(name => { "needs the domain {name}, which no word has" })
-
-    for fault in faults { warnings.push("the rule '{rule.name}' {fault}") }
-  }
-
-  warnings + spellings.warnings(@words)
-}
-
-fn unknown_tones(labels: [Text], known: Set<Text>) -> Text? {
-  if labels.is_empty() or labels.any(label => known.has(label)) {
-    return unknown_names("tones", labels, known)
-  }
-
-  "needs the tone {labels.join(" or ")}, which no word has"
-}
-
-fn unknown_names(what: Str, names: [Text], known: Set<Text>) -> Text? {
-  unknown = missing(names, known)
-  if unknown.is_empty() { none } else { "names {what} that no word has: {unknown.join(", ")}" }
-}
-
-// Returns each name that isn't known, once, in the order that they're written.
-fn missing(names: [Text], known: Set<Text>) -> List<Text> {
-  Set.of(names.filter(name => not known.has(name))).keys()
-}

@@ -1,6 +1,6 @@
 import ./analysis
 import ./derivation
-import ./listing
+import ./helpers { listing_of }
 import ./model {
   Label, Model, Name, PhraseSample, Qualifier, RuleSample, Run, Scopes, Syllables, Tone,
 }
@@ -62,7 +62,7 @@ fn check_against_model(model: Model, rules: [RuleSample], label: Label) {
   panels = model.panels(rules, label)
   expect steps.map(step => written(step.panel, word.tone_labels)) == panels
 
-  line = listing.write(parsed)
+  line = listing_of(model.source(rules, label))
   listed = word_of(model.sounds(), line.trim_prefix("w\t"))
   expect written(Panel.still(listed.start), listed.tone_labels) == panels.last()
 }

@@ -77,10 +77,6 @@ pub fn derive(word: Word, rules: [Rule], default_label: Text? = none) -> List<St
   steps
 }
 
-// The sheet and the text each hand every word's surface to a function such as this, so that it can
-// be warned about without being derived twice.
-pub fn ignore_surface(_word: Word, _surface: Panel) {}
-
 fn rule_step(number: Int, rule: Rule, take panel: Panel, has_applied: Bool) -> Step {
   heading = "{number}. {rule.name}"
   Step { heading, note: if has_applied { rule.wording } else { idle_note }, panel }

@@ -1,7 +1,7 @@
 // Tries rules that name domains, on words that are typed out as a researcher would.
 import ./analysis
 import ./derivation
-import ./listing
+import ./helpers { listing_of }
 import ./model {
   Condition, Context, Direction, Model, Name, PhraseSample, Qualifier, RuleSample, Run, Scope,
   Scopes, Target, Tone, Verb,
@@ -13,7 +13,7 @@ fn word_lines(name: Str, sounds: Str, tones: Str, domains: Str) -> Text {
 }
 
 fn listed(rules: [Str], words: [Text]) -> Text {
-  listing.write(analysis.parse(rules.map(rule => "rule R: {rule}\n").join("") + words.join("")))
+  listing_of(rules.map(rule => "rule R: {rule}\n").join("") + words.join(""))
 }
 
 // Returns the surface tones of a word of six syllables.

@@ -1,21 +1,11 @@
 // Lists each word's surface tones as text, for analyses whose sheets would be too wide to read.
-import ./analysis { Analysis }
-import ./derivation { ignore_surface }
 import ./panel { Panel }
 import ./word { Word }
 
 // Each word gets a line with its name, a tab and its tones.
-pub fn write(analysis: Analysis, on_surface: fn(Word, Panel) = ignore_surface) -> Text {
-  var text = ""
-  for word in analysis.words {
-    steps = derivation.derive(word, analysis.rules, analysis.default_label)
-    surface = steps[steps.size - 1].panel
-    on_surface(word, surface)
-    name = word.title.replace("\t", " ").replace("\r", " ")
-    text.add("{name}\t{tones_of(surface, word.tone_labels)}\n")
-  }
-
-  text
+pub fn add_word(edit text: Text, word: Word, surface: Panel) {
+  name = word.title.replace("\t", " ").replace("\r", " ")
+  text.add("{name}\t{tones_of(surface, word.tone_labels)}\n")
 }
 
 // Writes the tones as in "H:1-2,4 L H:5".

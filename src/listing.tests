@@ -1,7 +1,6 @@
+import ./helpers { listing_of }
 import ./model { Model, RuleSample, WordSample }
 import ./notation { word_of, written }
-
-fn listed(source: Str) -> Text { write(analysis.parse(source)) }
 
 test entry {
   "H", []                 => "H"
@@ -14,11 +13,11 @@ test entry {
 test "each word gets a line, with the tones that the last rule leaves" {
   rules = "rule A: spread H left\nrule B: delete M\n"
   words = "word a b\nsounds a . a . a\ntones L H:3 M:3\nword c\nsounds a\ntones M:1\n"
-  expect listed("title T\n{rules}{words}") == "a b\tL H:1-3\nc\t\n"
+  expect listing_of("title T\n{rules}{words}") == "a b\tL H:1-3\nc\t\n"
 }
 
 test "a word's name can't add a column or a line" {
-  expect listed("word a\tb\rc\nsounds a\ntones H") == "a b c\tH\n"
+  expect listing_of("word a\tb\rc\nsounds a\ntones H") == "a b c\tH\n"
 }
 
 test "the listed tones, typed in again, are the plain model's surface form" (
@@ -26,7 +25,7 @@ test "the listed tones, typed in again, are the plain model's surface form" (
   rules: List<RuleSample>,
 ) {
   model = Model.of(sample)
-  line = listed(model.source(rules))
+  line = listing_of(model.source(rules))
   tones = line.strip_prefix("w\t") else panic("the line doesn't begin with the word's name")
   word = word_of(model.sounds(), tones)
   expect written(Panel.still(word.start), word.tone_labels) == model.panels(rules).last()
@@ -50,7 +49,7 @@ test "each toneless syllable is listed with a default tone of its own" {
     tones H:1 M:3 H:3
     """
 
-  expect listed(source).lines() == [
+  expect listing_of(source).lines() == [
     "first\tH:1-2 L:3 L:4",
     "middle\tL:1 L:2 H:3-4 L:5",
     "toneless\tL:1 L:2 L:3 L:4",
@@ -72,7 +71,7 @@ test "the default comes after the last rule, wherever it's written" {
     tones H:1 H:4
     """
 
-  expect listed(source).lines()
+  expect listing_of(source).lines()
     == ["two highs\tMid:1 H:2 Mid:3 Mid:4", "apart\tMid:1 H:2 Mid:3 Mid:4 H:5"]
 }
 
@@ -94,7 +93,7 @@ test "floating tones are listed ahead of the default's" {
     default L
     """
 
-  expect listed(source).lines() == [
+  expect listing_of(source).lines() == [
     "between\tH:1 L L:2 L:3 H:4",
     "at both ends\tL L:1 H:2 H L:3 L:4",
     "set afloat\tH:1 M L:2 L:3 L:4 H:5",
@@ -121,7 +120,7 @@ test "with domains, floating tones are listed among the default's by their homes
     domains verb:1-3
     """
 
-  expect listed(source).lines() == [
+  expect listing_of(source).lines() == [
     "afloat\tL:1 M L:2 L:3 H L:4 L:5",
     "melody\tL:1 L:2 H:3 L:4 L:5",
     "a clitic outside\tH:1 L:2 L:3 M L:4",

@@ -2,12 +2,10 @@
 import cli
 import io
 import system
-import ./analysis { Analysis, BadLine }
-import ./listing
+import ./analysis { BadLine }
 import ./opening
-import ./panel { Panel }
+import ./output { Format }
 import ./sheet { Columns }
-import ./word { Word }
 
 // Draws each step of a tone analysis as an SVG sheet. Reads standard input if there's no FILE.
 data Options {
@@ -71,28 +69,13 @@ fn write_output(contents: Str, output: Path?, input: Path?, source: Str) {
 
 fn warn(message: Str) { io.print_error("tiers: warning: {message}") }
 
-// The default can't reach a syllable that's between two links of one tone.
-fn warn_of_toneless(parsed: Analysis, word: Word, surface: Panel) {
-  if parsed.default_label is none { return }
-  toneless = surface.toneless(word.syllables.size)
-  if toneless.is_empty() { return }
-  warn("the default leaves syllables toneless in '{word.title}': {listing.places(toneless)}")
-}
-
 fn run(options: Options) {
   input = options.file?.path()
   source = read_source(input) catch io.Error(e) { fail Failure.read_failed("{e}") }
 
   parsed = analysis.parse(source) catch line { fail Failure.bad_analysis(line) }
-
-  for warning in parsed.warnings() { warn(warning) }
-
-  contents = if options.text {
-    listing.write(parsed, (word, surface) => warn_of_toneless(parsed, word, surface))
-  } else {
-    sheet.draw(parsed, options.columns, (word, surface) => warn_of_toneless(parsed, word, surface))
-  }
-
+  format: Format = if options.text { :listing } else { :sheet(options.columns) }
+  contents = output.render(parsed, format, warn)
   write_output(contents, options.out?.path(), input, source) catch io.Error(e) {
     fail Failure.write_failed("{e}")
   }

@@ -3,6 +3,7 @@ import file_details
 import server/scenarios {
   CommandResult, check_all_or_nothing, read_file, read_file_bytes, run_command, write_file,
 }
+import ./helpers { listing_of, sheet_of }
 import ./model { Label, Model, RuleSample, WordSample }
 
 const source = "word ba\nsounds b a\ntones H:1 L\n"
@@ -221,7 +222,7 @@ test "a rule about a tone that no word has is drawn, with a warning" with scenar
 fn warnings_of(rule: Str, sounds: Str, tones: Str) -> Text {
   input = "rule {rule}\nword w\nsounds {sounds}\ntones {tones}\n"
   result = run_command("", input: input)
-  expect result.exit_code == 0 and result.stdout == sheet.draw(analysis.parse(input), none)
+  expect result.exit_code == 0 and result.stdout == sheet_of(input)
   result.stderr
 }
 
@@ -404,10 +405,9 @@ test "with a default, every syllable ends with a tone or is named in a warning" 
     if surface.toneless_warning() is some(warning) { warnings.push(warning) }
   }
 
-  parsed = analysis.parse(input)
   with_tool(() => {
     expect run_command(if is_text { "--text" } else { "" }, input: input) == CommandResult {
-      stdout: if is_text { listing.write(parsed) } else { sheet.draw(parsed, none) },
+      stdout: if is_text { listing_of(input) } else { sheet_of(input) },
       stderr: warnings.map(warning => "tiers: warning: {warning}\n").join(""),
     }
   })
@@ -458,7 +458,7 @@ test "the rules' warnings come first, then the spellings', and then the default'
         + "tiers: warning: the default leaves syllables toneless in 'a': 2\n",
     }
 
-    expect read_file("out.svg") == sheet.draw(analysis.parse(input), none)
+    expect read_file("out.svg") == sheet_of(input)
   })
 }
 

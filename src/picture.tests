@@ -1,8 +1,7 @@
 // Reads panels back from the finished SVG, going only by where its marks stand, as a reader would.
-import ./analysis
+import ./helpers { sheet_of }
 import ./layout { label_radius }
 import ./model { Label, Model, RuleSample, WordSample }
-import ./sheet
 import ./svg { Frame, Mark, Spot }
 
 // A line between two tiers. Its ends are the positions, on those tiers, of the items that it meets.
@@ -282,6 +281,6 @@ test "the SVG shows the model's panels, in order, centered and with no crossing"
 ) {
   model = Model.of(sample)
   some_rules = rules.first_items(6)
-  page = svg.read(sheet.draw(analysis.parse(model.source(some_rules)), none))
+  page = svg.read(sheet_of(model.source(some_rules)))
   check_panels(page.frames, model, some_rules)
 }

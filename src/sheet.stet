@@ -1,13 +1,11 @@
 // Sets the panels of every word on one SVG sheet, in rows that are read like text.
 import markup
 import unicode/wrapping
-import ./analysis { Analysis }
-import ./derivation { Step, ignore_surface }
+import ./derivation { Step }
 import ./diagram { Levels }
 import ./ink { Point, Style }
 import ./layout { Layout, circle_radius }
 import ./measure { text_width }
-import ./panel { Panel }
 import ./word { Word }
 
 pub type Columns = Int where it >= 1, "must be at least 1"
@@ -22,27 +20,22 @@ const key_entry_width = 124
 const usual_row_width = 1100
 
 // A sheet grows downward, and as wide as it has to.
-type Sheet { marks: List<Html> = [], width: Int = 0, bottom: Int = margin }
+pub type Sheet { columns: Columns?, marks: List<Html> = [], width: Int = 0, bottom: Int = margin }
 
 // Without `columns`, a row has as many panels as fit on a screen.
-pub fn draw(
-  analysis: Analysis,
-  columns: Columns?,
-  on_surface: fn(Word, Panel) = ignore_surface,
-) -> Text {
-  var sheet = Sheet {}
-  if analysis.title is some(title) {
-    sheet.add_heading(title, :title)
+pub fn Sheet.new(title: Text?, columns: Columns?) -> Sheet {
+  var sheet = Sheet { columns }
+  if title is some(text) {
+    sheet.add_heading(text, :title)
     sheet.bottom += gap
   }
 
-  for word in analysis.words {
-    steps = derivation.derive(word, analysis.rules, analysis.default_label)
-    on_surface(word, steps[steps.size - 1].panel)
-    sheet.add_heading(word.title, :word)
-    sheet.add_word(word, steps, columns)
-  }
+  sheet
+}
 
+// Adds the key, and returns the SVG.
+pub fn Sheet.finish(take self) -> Text {
+  var sheet = self
   sheet.add_key()
 
   width = sheet.width + margin
@@ -63,7 +56,9 @@ fn Sheet.add_heading(edit self, text: Str, style: Style) {
   @bottom += style.size + 14
 }
 
-fn Sheet.add_word(edit self, word: Word, steps: [Step], columns: Columns?) {
+pub fn Sheet.add_word(edit self, word: Word, steps: [Step]) {
+  @add_heading(word.title, :word)
+
   panels = steps.map(step => step.panel)
   layout = Layout.of(word, panels)
   levels = Levels.of(word, layout, panels)
@@ -80,7 +75,7 @@ fn Sheet.add_word(edit self, word: Word, steps: [Step], columns: Columns?) {
   width = inner_width + 2 * padding
   origin = Point { x: (width - left - right) / 2, y: 2 * padding + most_lines * line_height }
   height = origin.y + levels.bottom + padding
-  per_row = columns else even_row_size(steps.size, width)
+  per_row = @columns else even_row_size(steps.size, width)
   var top = @bottom
   for at, step in steps {
     if at % per_row == 0 {

@@ -1,5 +1,6 @@
 import codec
 import sha256
+import ./helpers { sheet_of }
 
 const mende: Str = embed "../examples/mende.tiers"
 const downstep: Str = embed "../examples/downstep.tiers"
@@ -7,7 +8,7 @@ const phrases: Str = embed "../examples/phrases.tiers"
 
 // Counts the panels, dashed links, crosses, circles and struck tones, apart from those in the key.
 fn tally(source: Str) -> List<Int> {
-  svg = draw(analysis.parse(source), none)
+  svg = sheet_of(source)
   (panels, _) = svg.cut_text(`<g class="key"`)
   ["panel", "added", "cross", "floating", "deleted"].map(class => panels.count("class=\"{class}\""))
 }
@@ -23,16 +24,15 @@ test "rows are evened out, and a panel that's too wide gets its own" {
 }
 
 test "the number of columns can be chosen" {
-  parsed = analysis.parse(mende)
-  expect draw(parsed, 1).count(">sounds</text>") == 20
-  expect draw(parsed, 5).count(">sounds</text>") == 4
-    and draw(parsed, 2).count(">sounds</text>") == 12
+  expect sheet_of(mende, 1).count(">sounds</text>") == 20
+  expect sheet_of(mende, 5).count(">sounds</text>") == 4
+    and sheet_of(mende, 2).count(">sounds</text>") == 12
 }
 
 test "nothing that the researcher writes can become markup, or break the file as XML" {
   odd = "<b>&\u{1}"
   source = "title {odd}\nword {odd}\nsounds {odd}\ntones {odd}\nrule {odd}: delete {odd}"
-  svg = draw(analysis.parse(source), none)
+  svg = sheet_of(source)
   expect not svg.contains("<b>") and not svg.contains("\u{1}")
 
   // It's the title, the word, the rule's name and wording, three sounds and two tones.
@@ -40,12 +40,12 @@ test "nothing that the researcher writes can become markup, or break the file as
 }
 
 test "a domain's name can't become markup either" {
-  svg = draw(analysis.parse("word w\nsounds a\ntones\ndomains <b>&\u{1}:1"), none)
+  svg = sheet_of("word w\nsounds a\ntones\ndomains <b>&\u{1}:1")
   expect not svg.contains("<b>") and svg.count("&lt;b&gt;&amp;\u{fffd}") == 2
 }
 
 test "nor can the default's label" {
-  svg = draw(analysis.parse("word w\nsounds a\ntones\ndefault <b>&\u{1}"), none)
+  svg = sheet_of("word w\nsounds a\ntones\ndefault <b>&\u{1}")
   expect not svg.contains("<b>") and svg.count("&lt;b&gt;&amp;\u{fffd}") == 3
 }
 
@@ -60,7 +60,7 @@ const lookalikes = """
   """
 
 fn fingerprint(source: Str) -> Text {
-  copy codec.hex(sha256.sha256(draw(analysis.parse(source), none))).first_bytes(16)
+  copy codec.hex(sha256.sha256(sheet_of(source))).first_bytes(16)
 }
 
 // These were taken from the program as it was before it had domains.
