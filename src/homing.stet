@@ -1,9 +1,10 @@
-// Moves a panel's floating tones toward their homes, in a word with domains.
+// Moves a panel's floating tones toward their homes, in a word with domains. The syllables stay
+// where they are: widening.stet has already said how far apart they need to be.
 //
 // `homes` has an entry for each of the panel's tones, which is none for a tone that stays put.
 import ./domains { Domains }
 import ./panel { Panel }
-import ./spacing { Spacing, ToneRow, add_run, are_apart }
+import ./spacing { Spacing, add_run, are_apart }
 
 // Whether a tone is at its goal, or else is pressed against the next tone on the way there.
 pub spec fn is_as_near_as_can_be(centers: [Int], at: Int, goal: Int, slot: Int) -> Bool {
@@ -18,81 +19,6 @@ pub fn homes_to_seek(panel: Panel, domains: Domains) -> List<Size?> {
     is_free = not domains.all.is_empty() and panel.span(tone.number) is none
     if is_free and tone.origin is :given(number) { domains.homes[number] } else { none }
   })
-}
-
-// Returns how close the syllables can be while the tones that seek each home fit over it.
-pub fn least_half_pitch(homes: [Size?], half_slot: Int) -> Int {
-  var most = 1
-  for group in homes.chunks_by(home => home) {
-    if group[0] is not none { most = max(most, group.size) }
-  }
-
-  most * half_slot
-}
-
-// A tone can stay on its home's side of the point halfway to the next syllable just if this many
-// half pitches come to more than `pixels`. Either may be negative.
-data Need { half_pitches: Int, pixels: Int }
-
-spec fn Need.is_met(self, half_pitch: Int) -> Bool { @half_pitches * half_pitch > @pixels }
-
-spec fn are_met(needs: [Need], half_pitch: Int) -> Bool {
-  every need in needs { need.is_met(half_pitch) }
-}
-
-// Returns the least half pitch from `narrowest` up that meets all the needs, if any does.
-fn least_to_meet(needs: [Need], narrowest: Int) -> Int? {
-  claim if result is some(least) { least >= narrowest and are_met(needs, least) }
-  claim every half_pitch: Int {
-    if half_pitch >= narrowest and are_met(needs, half_pitch) {
-      result is some(least) and least <= half_pitch
-    }
-  }
-
-  var least = narrowest
-  for at, need in needs {
-    invariant least >= narrowest and every done in needs[..at] {
-      if done.half_pitches > 0 { done.is_met(least) }
-    }
-
-    if need.half_pitches > 0 {
-      least = max(least, need.pixels.floor_div(need.half_pitches) + 1)
-    }
-  }
-
-  if needs.all(need => need.half_pitches * least > need.pixels) { least } else { none }
-}
-
-// Returns how close the syllables can be, if no closer than in `spacing`, while each tone that
-// seeks its home is nearer to that than to any other syllable. A tone that no wider spacing would
-// bring there is left out. Only clusters can be in the way, as the tones that seek one home fit
-// over it.
-pub fn widen(row: ToneRow, homes: [Size?], syllable_count: Size, spacing: Spacing) -> Int {
-  claim result >= spacing.half_pitch
-
-  var half_pitch = spacing.half_pitch
-  for at, sought in homes {
-    home = sought else continue
-    (left, right) = row.stops(at)
-    var needs = List<Need>()
-    if home < syllable_count - 1 and left is some(stop) {
-      needs.push(Need {
-        half_pitches: 2 * home + 1 - stop.anchor,
-        pixels: stop.offset * spacing.half_slot,
-      })
-    }
-
-    if home > 0 and right is some(stop) {
-      needs.push(Need {
-        half_pitches: stop.anchor - (2 * home - 1),
-        pixels: -stop.offset * spacing.half_slot,
-      })
-    }
-
-    half_pitch = least_to_meet(needs, half_pitch) else continue
-  }
-
-  half_pitch
 }
 
 spec fn is_settled(

@@ -28,30 +28,3 @@ test "a word with no domains seeks no homes, even if it gives them" {
   word = word_of("a . b", "H:(1) L:(2)")
   expect homes_to_seek(Panel.still(word.start), word.domains) == [none, none]
 }
-
-test "syllables move apart for the largest group of tones that seek one home" {
-  expect least_half_pitch([], 10) == 10 and least_half_pitch([none, none], 10) == 10
-  expect least_half_pitch([0, 0, none, 0, 0, 0, 1], 10) == 30
-}
-
-// Starts from the narrowest spacing that the tones which seek one home fit in.
-fn widened(tones: Str) -> Int {
-  var word = word_of("a . b . c", tones)
-  word.read_domains("w:1")
-  panel = Panel.still(word.start)
-  homes = homes_to_seek(panel, word.domains)
-  widen(ToneRow.of(panel), homes, 3, Spacing {
-    half_pitch: least_half_pitch(homes, 10),
-    half_slot: 10,
-  })
-}
-
-test "syllables move apart until a tone that's pushed aside is just nearer its home" {
-  expect widened("H:1 L:(1) H:3") == 21 and widened("H:1 L:(3) H:(3) L:3") == 41
-  expect widened("H:1-3 L:(2)") == 21 and widened("H:2 L:2 H:(2)") == 31
-}
-
-test "they don't move for a tone that hangs over the word's edge, or that can't come home" {
-  expect widened("L:(1) H:1") == 10 and widened("H:3 L:(3)") == 10
-  expect widened("H:1-3 L:(1)") == 10 and widened("H:1-2 L:(1)") == 10
-}

@@ -7,7 +7,8 @@ import ./homing { is_as_near_as_can_be }
 import ./measure { text_width }
 import ./panel { Panel }
 import ./spacing { Spacing, ToneRow, are_apart }
-import ./word { Word }
+import ./widening { half_pitch_for_groups, half_pitch_for_homes }
+import ./word { Syllable, Word }
 
 pub const font_size = 18
 pub const domain_font_size = 13
@@ -75,6 +76,35 @@ fn widest_radius(word: Word, panels: [Panel]) -> Int {
   radius
 }
 
+// Returns half the width of a place that any of these sounds fits in.
+fn widest_half_sound(syllables: [Syllable]) -> Int {
+  claim result > 0 and every syllable in syllables { are_narrower(syllable.sounds, 2 * result) }
+
+  var half_sound = 9
+  for at, syllable in syllables {
+    invariant every done in syllables[..at] { are_narrower(done.sounds, 2 * half_sound) }
+
+    spec least = half_sound
+    for position, sound in syllable.sounds {
+      invariant half_sound >= least and are_narrower(syllable.sounds[..position], 2 * half_sound)
+
+      half_sound = max(half_sound, text_width(sound, font_size) / 2 + 2)
+    }
+  }
+
+  half_sound
+}
+
+// Returns how close the syllables can be while each has a place for all of its sounds.
+fn half_pitch_for_sounds(syllables: [Syllable], half_sound: Int) -> Int {
+  require half_sound > 0
+  claim every syllable in syllables { syllable.sounds.size * half_sound < result }
+
+  var most_sounds = 1
+  for syllable in syllables { most_sounds = max(most_sounds, syllable.sounds.size) }
+  most_sounds * half_sound + gap_between_syllables / 2
+}
+
 spec fn Layout.has_room_for(self, sound_count: Int) -> Bool {
   sound_count * @half_sound < @spacing.half_pitch
 }
@@ -110,6 +140,44 @@ fn half_pitch_for_names(domains: [Domain]) -> Int {
   least
 }
 
+// Returns the narrowest spacing that has room for everything. `rows` and `homes` have an entry for
+// each panel.
+//
+// Each demand works out its own least half pitch, and the widest wins, so their order doesn't
+// matter. A wider one satisfies every demand but one: a floating tone inside a contour moves with
+// that, so a wider demand can carry it away from its home again. It gives way, or things would
+// overlap.
+fn choose_spacing(
+  word: Word,
+  rows: [ToneRow],
+  homes: [List<Size?>],
+  half_sound: Int,
+  half_slot: Int,
+) -> Spacing {
+  require half_sound > 0 and half_slot > 0 and homes.size == rows.size
+  claim result.half_slot == half_slot
+  claim every syllable in word.syllables { syllable.sounds.size * half_sound < result.half_pitch }
+  claim every domain in word.domains.all { fits_bracket(domain, result.half_pitch) }
+  claim every row in rows { row.fits(result.half_pitch, half_slot) }
+
+  var half_pitch = max(half_slot, half_pitch_for_sounds(word.syllables, half_sound))
+  half_pitch = max(half_pitch, half_pitch_for_names(word.domains.all))
+  for at, row in rows {
+    invariant every wider: Int {
+      every done in 0..at {
+        if wider >= half_pitch { rows[done].fits(wider, half_slot) }
+      }
+    }
+
+    for_clusters = row.half_pitch_for_clusters(half_slot)
+    for_groups = half_pitch_for_groups(homes[at], half_slot)
+    for_homes = half_pitch_for_homes(row, homes[at], word.syllables.size, half_slot)
+    half_pitch = max(half_pitch, max(for_clusters, max(for_groups, for_homes)))
+  }
+
+  Spacing { half_pitch, half_slot }
+}
+
 pub fn Layout.of(word: Word, panels: [Panel]) -> Layout {
   claim result.tone_centers.size == panels.size
   claim every at, centers in result.tone_centers {
@@ -136,43 +204,10 @@ pub fn Layout.of(word: Word, panels: [Panel]) -> Layout {
   claim every domain in word.domains.all { fits_bracket(domain, result.spacing.half_pitch) }
 
   tone_radius = widest_radius(word, panels)
-  var half_sound = 9, most_sounds = 1
-  for at, syllable in word.syllables {
-    invariant every done in word.syllables[..at] {
-      done.sounds.size <= most_sounds and are_narrower(done.sounds, 2 * half_sound)
-    }
-
-    most_sounds = max(most_sounds, syllable.sounds.size)
-    spec least = half_sound
-    for position, sound in syllable.sounds {
-      invariant half_sound >= least and are_narrower(syllable.sounds[..position], 2 * half_sound)
-
-      half_sound = max(half_sound, text_width(sound, font_size) / 2 + 2)
-    }
-  }
-
-  half_slot = tone_radius + 2
+  half_sound = widest_half_sound(word.syllables)
   rows = panels.map(ToneRow.of)
-  var half_pitch = max(half_slot, most_sounds * half_sound + gap_between_syllables / 2)
-  half_pitch = max(half_pitch, half_pitch_for_names(word.domains.all))
   homes = panels.map(panel => homing.homes_to_seek(panel, word.domains))
-  for at, sought in homes {
-    half_pitch = max(half_pitch, homing.least_half_pitch(sought, half_slot))
-    half_pitch =
-      homing.widen(rows[at], sought, word.syllables.size, Spacing { half_pitch, half_slot })
-  }
-
-  for at, row in rows {
-    invariant every wider: Int {
-      every done in 0..at {
-        if wider >= half_pitch { rows[done].fits(wider, half_slot) }
-      }
-    }
-
-    half_pitch = max(half_pitch, row.least_half_pitch(half_slot))
-  }
-
-  spacing = Spacing { half_pitch, half_slot }
+  spacing = choose_spacing(word, rows, homes, half_sound, half_slot: tone_radius + 2)
   tone_centers = List.filled_by(rows.size, at => {
     homing.settle(rows[at].place(word.syllables.size, spacing), homes[at], spacing)
   })

@@ -77,8 +77,7 @@ fn check_spacing(source: Str) {
   without_domains = Layout.of(Word { ..word, domains: Domains.new() }, panels)
   var least = max(without_domains.spacing.half_pitch, half_pitch_for_names(word.domains.all))
   for panel in panels {
-    least =
-      max(least, homing.least_half_pitch(homing.homes_to_seek(panel, word.domains), half_slot))
+    least = max(least, half_pitch_for_groups(homing.homes_to_seek(panel, word.domains), half_slot))
   }
 
   var best = least + 2 * half_slot * (word.tone_labels.size + word.syllables.size)

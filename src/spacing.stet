@@ -90,7 +90,7 @@ fn anchor_of(panel: Panel, tone: Size) -> Int? {
 
 // Returns how close the syllables can be while every cluster is centered, with room for the
 // floating tones between them.
-pub fn ToneRow.least_half_pitch(self, half_slot: Int) -> Int {
+pub fn ToneRow.half_pitch_for_clusters(self, half_slot: Int) -> Int {
   claim result >= half_slot
   claim every half_pitch: Int {
     if half_pitch >= result { @fits(half_pitch, half_slot) }
@@ -116,7 +116,10 @@ pub fn ToneRow.least_half_pitch(self, half_slot: Int) -> Int {
 }
 
 // Where a tone stands if it's packed against a cluster, or is inside one. That's `anchor` half
-// pitches and `offset` half slots from the first syllable.
+// pitches and `offset` half slots from the first syllable, whatever the spacing turns out to be.
+//
+// In `H:1 L M H:2`, the L can go left until it's one slot past the first H, at anchor 0 and offset
+// 2. It can go right until it's two slots short of the second, at anchor 2 and offset -4.
 pub data Stop { anchor: Int, offset: Int }
 
 fn Cluster.stop(self, at: Int) -> Stop { Stop { anchor: @anchor, offset: 2 * at - @first - @last } }

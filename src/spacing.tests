@@ -28,7 +28,12 @@ test "floating tones keep their places in the order" {
 }
 
 test "syllables move apart to make room for crowded tones" {
-  expect row_of("H:1 L:2").least_half_pitch(10) == 10
-  expect row_of("H:1-2 L:2").least_half_pitch(10) == 20
-  expect row_of("H:1 L L L H:2").least_half_pitch(10) == 40
+  expect row_of("H:1 L:2").half_pitch_for_clusters(10) == 10
+  expect row_of("H:1-2 L:2").half_pitch_for_clusters(10) == 20
+  expect row_of("H:1 L L L H:2").half_pitch_for_clusters(10) == 40
+}
+
+test "a floating tone stops at the clusters on each side, with room for the tones between" {
+  expect row_of("H:1 L M H:2").stops(1)
+    == (Stop { anchor: 0, offset: 2 }, Stop { anchor: 2, offset: -4 })
 }
