@@ -1,9 +1,5 @@
-import ./analysis
-import ./derivation
-import ./helpers { listing_of }
-import ./model {
-  Label, Model, Name, PhraseSample, Qualifier, RuleSample, Run, Scopes, Syllables, Tone,
-}
+import ./helpers { check_against_model, check_listing_against_model }
+import ./model { Label, Model, Name, PhraseSample, Qualifier, RuleSample, Run, Scopes, Tone }
 import ./notation { word_of, written }
 
 // Returns the panel that gives x to a word of four syllables.
@@ -55,25 +51,15 @@ test "a deleted tone isn't shown, and the others keep their labels" {
   expect written(apply("x", tiers, word.domains), word.tone_labels) == "H:1 x:+2 L:3"
 }
 
-fn check_against_model(model: Model, rules: [RuleSample], label: Label) {
-  parsed = analysis.parse(model.source(rules, label))
-  word = parsed.words[0]
-  steps = derivation.derive(word, parsed.rules, parsed.default_label)
-  panels = model.panels(rules, label)
-  expect steps.map(step => written(step.panel, word.tone_labels)) == panels
-
-  line = listing_of(model.source(rules, label))
-  listed = word_of(model.sounds(), line.trim_prefix("w\t"))
-  expect written(Panel.still(listed.start), listed.tone_labels) == panels.last()
-}
-
 test "with a default, every panel and the listed tones match the plain model's" (
   phrase: PhraseSample,
   samples: List<(RuleSample, Scopes)>,
   label: Label,
 ) {
   rules = samples.map(((rule, scopes)) => rule.scoped(scopes))
-  check_against_model(Model.of_phrase(phrase), rules, label)
+  model = Model.of_phrase(phrase)
+  check_against_model(model, rules, label)
+  check_listing_against_model(model, rules, label)
 }
 
 // Generated rules seldom link a tone far from its home, which is where links and homes disagree.
@@ -81,13 +67,13 @@ test "any three tones, with the middle one moved anywhere, match the plain model
   domains: List<(Name, Run)> = each([], [(Name.stem, Run { first: 0, last: 0 })])
   (first, second, third) = (each(0..4), each(0..4), each(0..4))
   if not (first <= second <= third) { return }
-  syllables: Syllables = [[:a], [:a], [:a], [:a]]
   tones = [
     Tone { label: :l, links: [], home: first },
     Tone { label: :h, links: [], home: second },
     Tone { label: :l, links: [], home: third },
   ]
 
+  model = Model { syllables: [[:a], [:a], [:a], [:a]], tones, domains }
   places: List<Qualifier> = [:position(0), :position(1), :position(2), :target(:final)]
   for one in places {
     for other in places {
@@ -96,7 +82,8 @@ test "any three tones, with the middle one moved anywhere, match the plain model
         RuleSample { verb: :link(:left), qualifiers: [:label(:h), :condition(:linked), other] },
       ]
 
-      check_against_model(Model { syllables, tones, domains }, rules, :extra_low)
+      check_against_model(model, rules, :extra_low)
+      check_listing_against_model(model, rules, :extra_low)
     }
   }
 }

@@ -1,4 +1,4 @@
-import ./analysis
+import ./helpers { check_against_model, kulamato, panels_of, source_of, surface_of, word_lines }
 import ./model {
   Condition, Context, Direction, Label, Model, Qualifier, RuleSample, Shape, Sound, Target,
   ToneSample, Verb, WordSample,
@@ -55,16 +55,8 @@ test "the default has a panel just before the surface, and says if it added noth
   expect last_steps("H:1,3") == ["Default/does not apply/H:1,3", "Surface//H:1,3"]
 }
 
-fn check_against_model(sample: WordSample, rules: [RuleSample]) {
-  model = Model.of(sample)
-  parsed = analysis.parse(model.source(rules))
-  word = parsed.words[0]
-  expect derive(word, parsed.rules).map(step => written(step.panel, word.tone_labels))
-    == model.panels(rules)
-}
-
 test "every panel matches the plain model's" (sample: WordSample, rules: List<RuleSample>) {
-  check_against_model(sample, rules)
+  check_against_model(Model.of(sample), rules)
 }
 
 // Generated rules seldom move several tones at once, which is where their order matters.
@@ -80,7 +72,10 @@ test "a rule for all tones matches the plain model's, on small words" {
     for second in shapes {
       for third in shapes {
         check_against_model(
-          WordSample { syllables: [[:a], [:a], [:b, :a], [:a]], tones: [first, second, third] },
+          Model.of(WordSample {
+            syllables: [[:a], [:a], [:b, :a], [:a]],
+            tones: [first, second, third],
+          }),
           [rule],
         )
       }
@@ -114,8 +109,10 @@ test "every pair of conditions on a tone matches the plain model's" {
 
   first = each(qualifiers)
   for second in qualifiers {
-    check_against_model(varied_word, [RuleSample { verb: :delete, qualifiers: [first, second] }])
-    check_against_model(varied_word, [
+    check_against_model(Model.of(varied_word), [
+      RuleSample { verb: :delete, qualifiers: [first, second] },
+    ])
+    check_against_model(Model.of(varied_word), [
       RuleSample { verb: :link(:right), qualifiers: [first, second] },
     ])
   }
@@ -143,9 +140,11 @@ test "every chain of three or four neighbors matches the plain model's" {
   word = each(varied_word, linked_word)
   (first, second) = (each(neighbors), each(neighbors))
   for third in neighbors {
-    check_against_model(word, [RuleSample { verb: :delete, qualifiers: [first, second, third] }])
+    check_against_model(Model.of(word), [
+      RuleSample { verb: :delete, qualifiers: [first, second, third] },
+    ])
     for fourth in neighbors {
-      check_against_model(word, [
+      check_against_model(Model.of(word), [
         RuleSample { verb: :delete, qualifiers: [first, second, third, fourth] },
       ])
     }
@@ -160,21 +159,14 @@ test "every pair of conditions on a syllable matches the plain model's" {
   first = each(qualifiers)
   for second in qualifiers {
     for verb in [Verb.detach, :link(:left), :link(:right), :spread(:left, 0), :spread(:right, 0)] {
-      check_against_model(varied_word, [RuleSample { verb, qualifiers: [first, second] }])
+      check_against_model(Model.of(varied_word), [RuleSample { verb, qualifiers: [first, second] }])
     }
   }
 }
 
-fn panels_of(sounds: Str, tones: Str, wordings: [Str]) -> List<Text> {
-  rules = wordings.map(wording => "rule R: {wording}\n").join("")
-  parsed = analysis.parse("word w\nsounds {sounds}\ntones {tones}\n{rules}")
-  word = parsed.words[0]
-  derive(word, parsed.rules).map(step => written(step.panel, word.tone_labels))
-}
-
 // Returns the panel of a word's only rule.
 fn panel_of(sounds: Str, tones: Str, wording: Str) -> Text {
-  panels_of(sounds, tones, [wording])[1]
+  panels_of(source_of([wording], [word_lines("w", sounds, tones)]))[1]
 }
 
 test "labels and sounds are case-sensitive" {
@@ -193,44 +185,39 @@ test "the grammar's own words aren't taken as labels" {
   expect panel_of("a", "final tones H", "delete final tones") == "(final) (tones) [H]"
 }
 
-// Returns the surface tones of a word that has one rule.
-fn surface_of(sounds: Str, tones: Str, wording: Str) -> Text {
-  panels_of(sounds, tones, [wording])[2]
-}
-
 const kulama = "k u . l a . m a"
-const kulamato = "k u . l a . m a . t o"
 
 test "a second before describes the tone past the next one" {
-  expect surface_of(kulamato, "H:1 L:2 H:3 L:4", "spread H before L before H right by 1")
-    == "H:1,2 L:2 H:3 L:4"
+  expect surface_of("H:1 L:2 H:3 L:4", ["spread H before L before H right by 1"], sounds: kulamato)
+    == "H:1-2 L:2 H:3 L:4"
 }
 
 test "a chain is judged before any tone changes" {
-  expect surface_of(kulamato, "H:1 H:2 H:3 H:4", "delete H after H after H") == "H:1 H:2"
+  expect surface_of("H:1 H:2 H:3 H:4", ["delete H after H after H"], sounds: kulamato) == "H:1 H:2"
 }
 
 test "in a chain, an adjacent neighbor is next to the one before it" {
   wording = "delete H after adjacent H after adjacent H"
-  expect surface_of(kulamato, "H:1 H:3 H:4", wording) == "H:1 H:3 H:4"
-  expect surface_of(kulamato, "H:2 H:3 H:4", wording) == "H:2 H:3"
+  expect surface_of("H:1 H:3 H:4", [wording], sounds: kulamato) == "H:1 H:3 H:4"
+  expect surface_of("H:2 H:3 H:4", [wording], sounds: kulamato) == "H:2 H:3"
 }
 
 test "a chain counts each side alone, counts floating tones, and needs enough tones" {
   wording = "delete H after floating L before M after H"
-  expect surface_of(kulama, "H:1 L H:2 M:3", wording) == "H:1 (L) M:3"
-  expect surface_of(kulama, "L H:2 M:3", wording) == "(L) H:2 M:3"
+  expect surface_of("H:1 L H:2 M:3", [wording], sounds: kulama) == "H:1 L M:3"
+  expect surface_of("L H:2 M:3", [wording], sounds: kulama) == "L H:2 M:3"
 }
 
 test "a chain doesn't count a tone that an earlier rule deleted" {
-  panels = panels_of(kulamato, "H:1 M:2 H:3 L:4 H L", ["delete M", "delete L after H after H"])
+  word = word_lines("w", kulamato, "H:1 M:2 H:3 L:4 H L")
+  panels = panels_of(source_of(["delete M", "delete L after H after H"], [word]))
   expect panels[2] == "H:1 H:3 [L]:-4 (H) (L)"
 }
 
 test "a name that no word has matches nothing, and the rest of its list still counts" {
   blocking = "spread H right onto syllables without b, d, g"
   bridge = "spread H before L before H, Hi right onto syllables with l, nn"
-  expect surface_of("b a . ɡ a . l a", "H:1", blocking) == "H:1,2,3"
-  expect surface_of("k u . l a", "H:1 L:2", "delete H, Lo") == "L:2"
-  expect surface_of("k u . l a", "H:1 L:2", bridge) == "H:1 L:2"
+  expect surface_of("H:1", [blocking], sounds: "b a . ɡ a . l a") == "H:1-3"
+  expect surface_of("H:1 L:2", ["delete H, Lo"], sounds: "k u . l a") == "L:2"
+  expect surface_of("H:1 L:2", [bridge], sounds: "k u . l a") == "H:1 L:2"
 }

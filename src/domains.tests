@@ -1,149 +1,128 @@
 // Tries rules that name domains, on words that are typed out as a researcher would.
 import ./analysis
-import ./derivation
-import ./helpers { listing_of }
+import ./helpers { check_against_model, kulamato, listing_of, source_of, surface_of, word_lines }
 import ./model {
   Condition, Context, Direction, Model, Name, PhraseSample, Qualifier, RuleSample, Run, Scope,
   Scopes, Target, Tone, Verb,
 }
-import ./notation { written }
-
-fn word_lines(name: Str, sounds: Str, tones: Str, domains: Str) -> Text {
-  "word {name}\nsounds {sounds}\ntones {tones}\ndomains {domains}\n"
-}
-
-fn listed(rules: [Str], words: [Text]) -> Text {
-  listing_of(rules.map(rule => "rule R: {rule}\n").join("") + words.join(""))
-}
-
-// Returns the surface tones of a word of six syllables.
-fn surface(tones: Str, domains: Str, rules: [Str]) -> Text {
-  line = listed(rules, [word_lines("w", "a . a . a . a . a . a", tones, domains)])
-  copy line.trim_prefix("w\t").trim_suffix("\n")
-}
-
-const kulamato = "k u . l a . m a . t o"
 
 test "each Mende noun of a phrase keeps its own melody" {
-  expect listed(
-    [
-      "link tones to toneless syllables from left within noun",
-      "spread tones right onto toneless syllables within noun",
-      "link tones to final syllable within noun",
-    ],
-    [
-      word_lines(
-        "nyaha felama",
-        "ny a . h a . f e . l a . m a",
-        "L:(1) H:(1) L:(1) H:(3) L:(3)",
-        "noun:1-2 noun:3-5",
-      ),
-      word_lines(
-        "felama mba",
-        "f e . l a . m a . mb a",
-        "H:(1) L:(1) L:(4) H:(4)",
-        "noun:4 noun:1-3",
-      ),
-    ],
-  ) == "nyaha felama\tL:1 H:2 L:2 H:3 L:4-5\nfelama mba\tH:1 L:2-3 L:4 H:4\n"
+  rules = [
+    "link tones to toneless syllables from left within noun",
+    "spread tones right onto toneless syllables within noun",
+    "link tones to final syllable within noun",
+  ]
+
+  words = [
+    word_lines(
+      "nyaha felama",
+      "ny a . h a . f e . l a . m a",
+      "L:(1) H:(1) L:(1) H:(3) L:(3)",
+      "noun:1-2 noun:3-5",
+    ),
+    word_lines(
+      "felama mba",
+      "f e . l a . m a . mb a",
+      "H:(1) L:(1) L:(4) H:(4)",
+      "noun:4 noun:1-3",
+    ),
+  ]
+
+  expect listing_of(source_of(rules, words))
+    == "nyaha felama\tL:1 H:2 L:2 H:3 L:4-5\nfelama mba\tH:1 L:2-3 L:4 H:4\n"
 }
 
 test "neighbors, last and penultimate count inside each domain, and a clitic is left alone" {
   sounds = "{kulamato} . b a . n i . s e . k o"
-  expect listed(
-    ["delete H after H within word", "link last linked H to penultimate syllable within word"],
-    [word_lines("two words and a clitic", sounds, "H:1 H:2 H:5 H:8", "word:1-4 word:5-7")],
-  ) == "two words and a clitic\tH:1,3 H:5-6 H:8\n"
+  rules = ["delete H after H within word", "link last linked H to penultimate syllable within word"]
+  words = [word_lines("two words and a clitic", sounds, "H:1 H:2 H:5 H:8", "word:1-4 word:5-7")]
+  expect listing_of(source_of(rules, words)) == "two words and a clitic\tH:1,3 H:5-6 H:8\n"
 }
 
 test "a link that passes an edge can't be crossed, and counts for conditions" {
-  expect surface("L:(1) H:1-4 M:(3)", "w:3-6", ["link M to syllables within w"]) == "L H:1-4 M:4"
-  expect surface("H:1-3 M:(3)", "w:3-6", ["link M to toneless syllables within w"]) == "H:1-3 M:4"
-  expect surface("H:2-3 H:5", "w:1-2 w:5", ["delete shared H within w"]) == "H:5"
-  expect surface("H:1,4 L:(2) M:5", "w:1-2", ["delete L after linked H within w"]) == "H:1,4 M:5"
+  expect surface_of("L:(1) H:1-4 M:(3)", ["link M to syllables within w"], "w:3-6") == "L H:1-4 M:4"
+  expect surface_of("H:1-3 M:(3)", ["link M to toneless syllables within w"], "w:3-6")
+    == "H:1-3 M:4"
+  expect surface_of("H:2-3 H:5", ["delete shared H within w"], "w:1-2 w:5") == "H:5"
+  expect surface_of("H:1,4 L:(2) M:5", ["delete L after linked H within w"], "w:1-2") == "H:1,4 M:5"
 }
 
 test "a tone belongs where its home is, wherever its links go" {
   moved = ["link linked H to final syllable", "detach H from initial syllable"]
-  expect surface("H:1", "a:1-3 b:4-6", moved + ["delete H within b"]) == "H:6"
-  expect surface("H:1", "a:1-3 b:4-6", moved + ["delete H within a"]) == ""
-  expect surface("H:1", "a:1-3 b:4-6", moved + ["detach H within a", "detach H within b"]) == "H:6"
+  expect surface_of("H:1", moved + ["delete H within b"], "a:1-3 b:4-6") == "H:6"
+  expect surface_of("H:1", moved + ["delete H within a"], "a:1-3 b:4-6") == ""
+  expect surface_of("H:1", moved + ["detach H within a", "detach H within b"], "a:1-3 b:4-6")
+    == "H:6"
 }
 
 test "spreading starts from the outermost link, even one that's outside" {
-  expect surface("H:1,5", "w:1-3", ["spread H right within w"]) == "H:1,5"
+  expect surface_of("H:1,5", ["spread H right within w"], "w:1-3") == "H:1,5"
   moved = ["link linked H to final syllable", "detach H from initial syllable"]
-  expect surface("H:1", "w:1-5", moved + ["spread H left by 2 within w"]) == "H:4-6"
-  expect surface("H:1", "w:1-4", moved + ["spread H left by 2 within w"]) == "H:6"
+  expect surface_of("H:1", moved + ["spread H left by 2 within w"], "w:1-5") == "H:4-6"
+  expect surface_of("H:1", moved + ["spread H left by 2 within w"], "w:1-4") == "H:6"
 }
 
 test "a rule can aim at a stem, and still see across its edge" {
-  expect listed(
-    [
-      "link floating H to syllable 2 of stem within verb",
-      "delete initial H of stem after adjacent H",
-    ],
-    [
-      word_lines("a long stem", "t u . k a . b o . n e . r a . n a", "H:(6)", "verb:1-6 stem:3-6"),
-      word_lines(
-        "a short stem first",
-        "t u . k a . ly a . b a . b o . n a",
-        "H:(3) H:(6)",
-        "verb:1-3 stem:3 verb:4-6 stem:5-6",
-      ),
-      word_lines("four highs", kulamato, "H:1 H:2 H:3 H:4", "stem:3-4"),
-      "word no domains\nsounds {kulamato}\ntones H:1 H:2 H\n",
-    ],
-  )
+  rules = [
+    "link floating H to syllable 2 of stem within verb",
+    "delete initial H of stem after adjacent H",
+  ]
+
+  words = [
+    word_lines("a long stem", "t u . k a . b o . n e . r a . n a", "H:(6)", "verb:1-6 stem:3-6"),
+    word_lines(
+      "a short stem first",
+      "t u . k a . ly a . b a . b o . n a",
+      "H:(3) H:(6)",
+      "verb:1-3 stem:3 verb:4-6 stem:5-6",
+    ),
+    word_lines("four highs", kulamato, "H:1 H:2 H:3 H:4", "stem:3-4"),
+    word_lines("no domains", kulamato, "H:1 H:2 H"),
+  ]
+
+  expect listing_of(source_of(rules, words))
     == "a long stem\tH:4\na short stem first\tH H:6\nfour highs\tH:1 H:2 H:4\nno domains\tH:1 H:2 H\n"
 }
 
 test "a tone can spread over an edge, and detach spares that link, but delete takes it" {
-  expect listed(
-    [
-      "spread H right by 1 onto initial syllables of word",
-      "link L to toneless syllables within word",
-      "detach shared H from its last syllable within word",
-      "delete M within stem",
-    ],
-    [
-      word_lines("over the edge", kulamato, "H:1-2 L:(3)", "word:1-2 word:3-4"),
-      word_lines("home in the stem", kulamato, "M:1-3 M:4", "stem:1"),
-      word_lines("home before the stem", kulamato, "M:1-3 M:4", "stem:2-4"),
-    ],
-  ) == "over the edge\tH:1,3 L:4\nhome in the stem\tM:4\nhome before the stem\tM:1-3\n"
+  rules = [
+    "spread H right by 1 onto initial syllables of word",
+    "link L to toneless syllables within word",
+    "detach shared H from its last syllable within word",
+    "delete M within stem",
+  ]
+
+  words = [
+    word_lines("over the edge", kulamato, "H:1-2 L:(3)", "word:1-2 word:3-4"),
+    word_lines("home in the stem", kulamato, "M:1-3 M:4", "stem:1"),
+    word_lines("home before the stem", kulamato, "M:1-3 M:4", "stem:2-4"),
+  ]
+
+  expect listing_of(source_of(rules, words))
+    == "over the edge\tH:1,3 L:4\nhome in the stem\tM:4\nhome before the stem\tM:1-3\n"
 }
 
 test "edges count in each domain that `of` names, but first and last only in a rule's own" {
   highs = "H:1 H:2 H:3 H:4 H:5 H:6"
-  expect surface(highs, "s:2-3 s:5-6", ["delete initial H of s"]) == "H:1 H:3 H:4 H:6"
-  expect surface(highs, "s:2-3 s:5-6", ["delete first H of s"]) == "H:1 H:3 H:4 H:5 H:6"
-  expect surface(highs, "s:2-3 s:5-6", ["delete first H within s"]) == "H:1 H:3 H:4 H:6"
+  expect surface_of(highs, ["delete initial H of s"], "s:2-3 s:5-6") == "H:1 H:3 H:4 H:6"
+  expect surface_of(highs, ["delete first H of s"], "s:2-3 s:5-6") == "H:1 H:3 H:4 H:5 H:6"
+  expect surface_of(highs, ["delete first H within s"], "s:2-3 s:5-6") == "H:1 H:3 H:4 H:6"
 }
 
 test "edges count in the domain that `of` names, even where that sticks out of the rule's" {
   domains = "stem:2-4 word:3-6"
-  expect surface("H:2 H:3 H:4", domains, ["delete initial H of stem within word"]) == "H:2 H:3 H:4"
-  expect surface("H:(5)", domains, ["link H to syllable 2 of stem within word"]) == "H:3"
-  expect surface("H:(5)", domains, ["link H to initial syllable of stem within word"]) == "H"
+  expect surface_of("H:2 H:3 H:4", ["delete initial H of stem within word"], domains)
+    == "H:2 H:3 H:4"
+  expect surface_of("H:(5)", ["link H to syllable 2 of stem within word"], domains) == "H:3"
+  expect surface_of("H:(5)", ["link H to initial syllable of stem within word"], domains) == "H"
 }
 
 test "a domain may be called by one of the grammar's words, and its name is matched exactly" {
   name = each("of", "within", "left", "with", "2", "tones")
   rule = "spread H of {name} right onto syllables of {name} with a within {name}"
-  expect surface("H:1", "{name}:1-3", [rule]) == "H:1-3"
-  expect surface("H:1", "Stem:1 stems:1", ["delete H within stem"]) == "H:1"
-  expect surface("H:1", "\u{e3}:1", ["delete H within a\u{303}"]) == ""
-}
-
-fn panels_of(model: Model, rules: [RuleSample]) -> List<Text> {
-  parsed = analysis.parse(model.source(rules))
-  word = parsed.words[0]
-  derivation.derive(word, parsed.rules).map(step => written(step.panel, word.tone_labels))
-}
-
-fn check_against_model(model: Model, rules: [RuleSample]) {
-  expect panels_of(model, rules) == model.panels(rules)
+  expect surface_of("H:1", [rule], "{name}:1-3") == "H:1-3"
+  expect surface_of("H:1", ["delete H within stem"], "Stem:1 stems:1") == "H:1"
+  expect surface_of("H:1", ["delete H within a\u{303}"], "\u{e3}:1") == ""
 }
 
 test "every panel of a word with domains matches the plain model's" (

@@ -1,6 +1,5 @@
-import ./helpers { listing_of }
+import ./helpers { check_listing_against_model, listing_of }
 import ./model { Model, RuleSample, WordSample }
-import ./notation { word_of, written }
 
 test entry {
   "H", []                 => "H"
@@ -24,11 +23,7 @@ test "the listed tones, typed in again, are the plain model's surface form" (
   sample: WordSample,
   rules: List<RuleSample>,
 ) {
-  model = Model.of(sample)
-  line = listing_of(model.source(rules))
-  tones = line.strip_prefix("w\t") else panic("the line doesn't begin with the word's name")
-  word = word_of(model.sounds(), tones)
-  expect written(Panel.still(word.start), word.tone_labels) == model.panels(rules).last()
+  check_listing_against_model(Model.of(sample), rules)
 }
 
 test "each toneless syllable is listed with a default tone of its own" {

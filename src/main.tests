@@ -3,7 +3,7 @@ import file_details
 import server/scenarios {
   CommandResult, check_all_or_nothing, read_file, read_file_bytes, run_command, write_file,
 }
-import ./helpers { listing_of, sheet_of }
+import ./helpers { kulamato, listing_of, sheet_of }
 import ./model { Label, Model, RuleSample, WordSample }
 
 const source = "word ba\nsounds b a\ntones H:1 L\n"
@@ -93,7 +93,7 @@ const would_overwrite = CommandResult {
 
 test "another analysis isn't saved over, as with -o *.tiers" with scenarios {
   with_tool(() => {
-    write_file("a.tiers", "title First\nword kulamato\nsounds k u . l a . m a . t o\ntones H:1\n")
+    write_file("a.tiers", "title First\nword kulamato\nsounds {kulamato}\ntones H:1\n")
     write_file("b.tiers", "word kula\nsounds k u . l a\ntones L:1\n")
     expect run_command("-o a.tiers b.tiers") == would_overwrite
     expect run_command("a.tiers --text") == CommandResult { stdout: "kulamato\tH:1\n" }
@@ -312,16 +312,14 @@ test "a missing home, or an overlap, exits with 1 and is reported with its line"
     ),
   )
   with_tool(() => {
-    expect run_command("--text", input: "word w\nsounds k u . l a . m a . t o\n{lines}\n")
+    expect run_command("--text", input: "word w\nsounds {kulamato}\n{lines}\n")
       == CommandResult { exit_code: 1, stderr: "tiers: {message}\n" }
   })
 }
 
-const kulamato = "word w\nsounds k u . l a . m a . t o\n"
-
 test "no rule sees the default's tones, and one that needs them gets a warning" with scenarios {
   with_tool(() => {
-    input = "default L\nrule Low Spread: spread L right\n{kulamato}tones H:3\n"
+    input = "default L\nrule Low Spread: spread L right\nword w\nsounds {kulamato}\ntones H:3\n"
     expect run_command("--text", input: input) == CommandResult {
       stdout: "w\tL:1 L:2 H:3 L:4\n",
       stderr: "tiers: warning: the rule 'Low Spread' needs the tone L, which no word has\n",
@@ -331,9 +329,12 @@ test "no rule sees the default's tones, and one that needs them gets a warning" 
 
 test "a second default, or one with two labels, exits with 1 and gives its line" with scenarios {
   (input, message) = each(
-    ("default L\n{kulamato}tones H:1\ndefault L\n", "line 5: there is a default already"),
     (
-      "{kulamato}tones H:1\ndefault L H\n",
+      "default L\nword w\nsounds {kulamato}\ntones H:1\ndefault L\n",
+      "line 5: there is a default already",
+    ),
+    (
+      "word w\nsounds {kulamato}\ntones H:1\ndefault L H\n",
       "line 4: expected one label such as L after 'default', but found 'L H'",
     ),
   )
@@ -347,7 +348,10 @@ test "a comment after a word's tones or sounds exits with 1, and gives its line"
   association = "rule Association: link tones to toneless syllables\n"
   hashes = "title Set # 1\nword ku # la\nsounds k u . l a\ntones #H H#:2\n"
   (input, message) = each(
-    ("{association}{kulamato}tones H # verb root\n", "line 4: '#' can't be a tone"),
+    (
+      "{association}word w\nsounds {kulamato}\ntones H # verb root\n",
+      "line 4: '#' can't be a tone",
+    ),
     (
       "{hashes}word kula\nsounds k u . l a # cf. Shona\ntones H:1\n",
       "line 6: '#' can't be a sound",

@@ -1,5 +1,5 @@
 // Checks where the panels and the writing stand on a finished sheet.
-import ./helpers { sheet_of }
+import ./helpers { page_of }
 import ./model { Label, Model, PhraseSample, RuleSample, Scopes, WordSample }
 import ./picture { check_panels, is_across, marks_of, read_tones }
 import ./svg { Area, Frame, Page }
@@ -75,7 +75,7 @@ test "each word's panels stand in order under its name, with room for everything
       .replace("rule R", "rule {rule_name.text}")
   }
 
-  page = svg.read(sheet_of(source, columns))
+  page = page_of(source, columns)
   check_room(page)
 
   count = rules.size + 2
@@ -113,7 +113,7 @@ test "a word with domains has their brackets in every panel, with room for every
 ) {
   model = Model.of_phrase(phrase)
   rules = samples.first_items(6).map(((rule, scopes)) => rule.scoped(scopes))
-  page = svg.read(sheet_of(model.source(rules)))
+  page = page_of(model.source(rules))
   check_room(page)
   check_panels(page.frames, model, rules)
   _ = read_rows(page, page.frames)
@@ -126,7 +126,7 @@ test "a default has its panel before the surface, with room for everything" (
 ) {
   model = Model.of_phrase(phrase)
   rules = samples.first_items(3).map(((rule, scopes)) => rule.scoped(scopes))
-  page = svg.read(sheet_of(model.source(rules, label)))
+  page = page_of(model.source(rules, label))
   check_room(page)
   check_panels(page.frames, model, rules, label)
   _ = read_rows(page, page.frames)
@@ -150,7 +150,7 @@ test "a default's tones first appear in its panel, and a word that needs none sa
     tones H:1
     """
 
-  frames = svg.read(sheet_of(source)).frames
+  frames = page_of(source).frames
   expect frames.map(
     frame => "{caption(frame, "heading")}/{caption(frame, "note")}/{read_tones(frame)}"
   )
@@ -189,11 +189,11 @@ const crowded = """
 
 test "the examples and some crowded words have room for everything" {
   columns: Int? = each(none, 1, 2, 100)
-  check_room(svg.read(sheet_of(each(mende, bantu, downstep, phrases, crowded), columns)))
+  check_room(page_of(each(mende, bantu, downstep, phrases, crowded), columns))
 }
 
 test "each Mende noun has its bracket, and starts with its melody over that" {
-  frames = svg.read(sheet_of(phrases)).frames[..5]
+  frames = page_of(phrases).frames[..5]
   for frame in frames {
     expect marks_of(frame, "domain").map(label => label.text) == ["noun", "noun"]
   }
@@ -230,13 +230,13 @@ test "a noun's floating tones stand over the noun, and not over the verb beside 
     domains verb:1-2 Noun:3
     """
 
-  frames = svg.read(sheet_of(source)).frames
+  frames = page_of(source).frames
   for frame in frames[..2] { expect nearest_syllables(frame) == [[1], [1], [3]] }
   for frame in frames[2..] { expect nearest_syllables(frame) == [[1], [3], [3], [3]] }
 }
 
 test "the key names each kind of mark, just after a sample of it" {
-  page = svg.read(sheet_of(mende))
+  page = page_of(mende)
   bottom = page.frames[page.frames.size - 1].border.bottom
   key = page.other_marks.filter(mark => mark.area.top > bottom).sorted_by(mark => mark.area.right)
   entries = key.filter(mark => mark.class is not "tone" | "cross")

@@ -1,5 +1,5 @@
 // Reads panels back from the finished SVG, going only by where its marks stand, as a reader would.
-import ./helpers { sheet_of }
+import ./helpers { page_of }
 import ./layout { label_radius }
 import ./model { Label, Model, RuleSample, WordSample }
 import ./svg { Frame, Mark, Spot }
@@ -155,7 +155,7 @@ fn Picture.check_centering(self) {
 }
 
 // A tone with no lines is over its home, or else it's just a `slot` from the next tone on the way.
-fn Picture.check_homes(self, homes: [Int], slot: Int) {
+fn Picture.check_over_homes(self, homes: [Int], slot: Int) {
   expect homes.size == @tones.size
   for at, tone in @tones {
     if @tone_lines.any(line => line.upper == at) { continue }
@@ -183,7 +183,12 @@ fn Picture.check_nearest(self, homes: [Int]) {
 }
 
 // Each panel shows the tones that the rules before its own have left.
-fn check_homes(panels: [Picture], model: Model, rules: [RuleSample], default_label: Label?) {
+fn check_floating_tones(
+  panels: [Picture],
+  model: Model,
+  rules: [RuleSample],
+  default_label: Label?,
+) {
   radius =
     panels.flat_map(panel => panel.tones.map(tone => label_radius(tone.text))).max() else return
   var current = copy model
@@ -191,7 +196,7 @@ fn check_homes(panels: [Picture], model: Model, rules: [RuleSample], default_lab
     if 2 <= at < rules.size + 2 { _ = current.apply(rules[at - 2]) }
     if at == rules.size + 1 and default_label is some(label) { _ = current.fill(label) }
     homes = current.tones.map(tone => tone.home)
-    panel.check_homes(homes, 2 * radius + 4)
+    panel.check_over_homes(homes, 2 * radius + 4)
     panel.check_nearest(homes)
   }
 }
@@ -260,7 +265,7 @@ pub fn check_panels(
 ) {
   panels = frames.map(Picture.of)
   expect panels.map(panel => panel.written()) == model.panels(rules, default_label)
-  if not model.domains.is_empty() { check_homes(panels, model, rules, default_label) }
+  if not model.domains.is_empty() { check_floating_tones(panels, model, rules, default_label) }
   for panel in panels {
     expect panel.written_sounds() == model.sounds()
     expect panel.syllables.all(syllable => syllable.text == "σ")
@@ -281,6 +286,6 @@ test "the SVG shows the model's panels, in order, centered and with no crossing"
 ) {
   model = Model.of(sample)
   some_rules = rules.first_items(6)
-  page = svg.read(sheet_of(model.source(some_rules)))
+  page = page_of(model.source(some_rules))
   check_panels(page.frames, model, some_rules)
 }
