@@ -14,6 +14,10 @@ pub data Analysis {
 // Lines are counted from 1.
 pub data BadLine { number: Int, message: Text }
 
+// These are the words that can begin an entry, and so an analysis. `-o` won't save over a file that
+// begins with one.
+pub type Keyword = title | word | rule | default
+
 // A word takes three lines and an optional fourth, which have to come in this order.
 type Expecting =
   | any_entry
@@ -85,22 +89,30 @@ fn read_domains(edit word: Word, text: Str, tones_line: Int) {
   word.read_domains(text)
 }
 
-fn Analysis.read_entry(edit self, keyword: Str, rest: Str) -> Expecting {
+fn Analysis.read_entry(edit self, first: Str, rest: Str) -> Expecting {
+  if first == "domains" {
+    fail Mistake { message: "a word has one domains line, just after its tones" }
+  }
+
+  keyword = Keyword.from_name(first)
+    else fail Mistake { message: "expected {any_keyword()}, but found '{first}'" }
   match keyword {
-    "word" if rest.is_empty() => fail Mistake { message: "this word needs a name" }
-    "word" => return :sounds(rest)
-    "rule" => @rules.push(grammar.parse_rule(rest))
-    "default" if @default_label is not none => fail Mistake {
-      message: "there is a default already",
-    }
-    "default" => @default_label = parse_default(rest)
-    "title" if @title is not none => fail Mistake { message: "there is a title already" }
-    "title" => @title = rest
-    "domains" => fail Mistake { message: "a word has one domains line, just after its tones" }
-    else => fail Mistake { message: "expected title, word, rule or default, but found '{keyword}'" }
+    :word if rest.is_empty() => fail Mistake { message: "this word needs a name" }
+    :word => return :sounds(rest)
+    :rule => @rules.push(grammar.parse_rule(rest))
+    :default if @default_label is not none => fail Mistake { message: "there is a default already" }
+    :default => @default_label = parse_default(rest)
+    :title if @title is not none => fail Mistake { message: "there is a title already" }
+    :title => @title = rest
   }
 
   :any_entry
+}
+
+// Lists the keywords, as in "a, b or c".
+fn any_keyword() -> Text {
+  names = Keyword.all.map(keyword => keyword.name)
+  "{names[..names.size - 1].join(", ")} or {names[names.size - 1]}"
 }
 
 fn parse_default(text: Str) -> Text {

@@ -3,8 +3,8 @@ import cli
 import io
 import system
 import ./analysis { BadLine }
-import ./opening
 import ./output { Format }
+import ./overwrite { Refusal, begins_like_analysis }
 import ./sheet { Columns }
 
 // Draws each step of a tone analysis as an SVG sheet. Reads standard input if there's no FILE.
@@ -23,8 +23,7 @@ type Failure =
   | bad_analysis(BadLine)
   | read_failed(Text)
   | write_failed(Text)
-  | would_overwrite_input
-  | would_overwrite_other
+  | would_overwrite(Refusal)
 
 // Nothing is saved to a file until it's been found not to begin like an analysis.
 claim before io.save_or_print(output, _) {
@@ -38,33 +37,12 @@ fn read_source(input: Path?) -> Text {
   analysis.decode(bytes) catch line { fail Failure.bad_analysis(line) }
 }
 
-// A pipe doesn't say which file it came from, so the analysis is also known by its contents.
-fn is_input(file: Path, input: Path?, source: Str) -> Bool {
-  if input is some(named) and io.is_same_file(named, file) { return true }
-  stat = io.stat(file) else return false
-  stat.kind == :file and stat.size == source.size and io.read(file) == source.bytes
-}
-
-// Reads no more than it has to, since an old sheet can be huge, and never reads a pipe or a device.
-fn begins_like_analysis(file: Path) -> Bool {
-  stat = io.stat(file) else return false
-  if stat.kind != :file or stat.size == 0 { return false }
-
-  var reader = io.reader(file), wanted = 4096
-  loop {
-    is_whole = reader.fill(wanted) < wanted
-    if opening.is_like_analysis(reader.buffered(), is_whole) is some(answer) { return answer }
-    wanted *= 2
-  }
-}
-
-fn write_output(contents: Str, output: Path?, input: Path?, source: Str) {
-  if output is some(file) {
-    if is_input(file, input, source) { fail Failure.would_overwrite_input }
-    if begins_like_analysis(file) { fail Failure.would_overwrite_other }
+fn write_output(contents: Str, out: Path?, input: Path?, source: Str) {
+  if out is some(file) and overwrite.refusal(file, input, source) is some(refusal) {
+    fail Failure.would_overwrite(refusal)
   }
 
-  io.save_or_print(output, add => add(contents))
+  io.save_or_print(out, add => add(contents))
 }
 
 fn warn(message: Str) { io.print_error("tiers: warning: {message}") }
@@ -91,8 +69,7 @@ fn main() -> u8 {
     return match failure {
       :bad_analysis(line) => report(1, "line {line.number}: {line.message}")
       :read_failed(message) => report(2, message)
-      :would_overwrite_input => report(2, "the sheet would overwrite the analysis")
-      :would_overwrite_other => report(2, "the sheet would overwrite an analysis")
+      :would_overwrite(refusal) => report(2, refusal.message)
       :write_failed(message) => report(3, message)
     }
   }

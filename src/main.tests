@@ -585,3 +585,14 @@ test "a hash among a rule's tones exits with 1, and gives its line" with scenari
     }
   })
 }
+
+test "a file that can't be read isn't saved over, whatever its size" with scenarios {
+  route = each(Route.all)
+  before = each("old", "x".repeat(source.size))
+  with_tool(() => {
+    write_file("denied.svg", before)
+    scenarios.main_host().edit_disk(disk => { disk.denied = ["denied.svg"] })
+    expect route.save_to("denied.svg")
+      == CommandResult { exit_code: 3, stderr: "tiers: \"denied.svg\": access is denied\n" }
+  })
+}

@@ -57,6 +57,12 @@ echo old > log
 "$PROGRAM" in --text -o /dev/stderr 2>> log
 printf 'old\nba\tH:1 L\nba\tH:1 L\n' | cmp - log
 
+# A pipe that the analysis came through isn't written to, though nothing in it can be looked at.
+timeout 20 sh -c 'cat in > pipe' &
+expect_exit 2 timeout 20 "$PROGRAM" pipe -o pipe
+wait
+expect_text err 'would overwrite the analysis'
+
 ln -s loop loop
 expect_exit 3 "$PROGRAM" in -o loop
 
