@@ -1,8 +1,10 @@
 // Reads the researcher's file. Each line begins with a keyword, and indentation means nothing.
 import unicode
 import ./grammar
+import ./mistake { Mistake }
+import ./names { NameKind }
 import ./rule { Rule }
-import ./word { Mistake, Syllable, Word, is_name, refuse_hash }
+import ./word { Syllable, Word }
 
 pub data Analysis {
   title: Text? = none,
@@ -116,9 +118,8 @@ fn any_keyword() -> Text {
 }
 
 fn parse_default(text: Str) -> Text {
-  if unicode.words(text) is [label] and is_name(label) {
-    refuse_hash(label, "tone")
-    return copy label
+  if unicode.words(text) is [written] and NameKind.tone.read(written) is some(label) {
+    return label
   }
 
   found: Text = if text.is_empty() { "the line ends" } else { "found '{text}'" }

@@ -1,12 +1,13 @@
 // Reads a rule, such as "Doubling: spread H right by 1". README.md has the whole grammar.
 import unicode
+import ./mistake { Mistake }
 import ./moves { Branches }
+import ./names { NameKind }
 import ./patterns {
   Neighbor, SyllablePattern, SyllableState, SyllableTest, ToneKind, TonePattern, ToneState,
 }
 import ./rule { Action, Rule }
 import ./tiers { Side }
-import ./word { Mistake, is_name, refuse_hash }
 
 const unnamed = "a rule begins with its name and a colon, as in 'Spreading: spread H right'"
 
@@ -152,28 +153,23 @@ fn Reader.count(edit self) -> Size {
 // Reads a domain's name, if this keyword comes next.
 fn Reader.domain_after(edit self, keyword: Str) -> Text? {
   if not @skip(keyword) { return none }
-  if @peek() is some(word) and is_name(word) {
+  if @peek() is some(word) and NameKind.domain.read(word) is some(name) {
     @at += 1
-    return copy word
+    return name
   }
 
   fail @expected("a domain such as stem")
 }
 
-fn Reader.labels(edit self) -> List<Text> {
-  @list("tone", "a tone such as H, or the word tones", ":")
-}
+fn Reader.labels(edit self) -> List<Text> { @list(:tone, "a tone such as H, or the word tones") }
 
-fn Reader.sounds(edit self) -> List<Text> { @list("sound", "sounds such as b,d,g", ".") }
+fn Reader.sounds(edit self) -> List<Text> { @list(:sound, "sounds such as b,d,g") }
 
-// In a word, `ending` ends an item of this kind. So an item that has it could never match.
-fn Reader.list(edit self, kind: Str, what: Str, ending: Str) -> List<Text> {
+fn Reader.list(edit self, kind: NameKind, what: Str) -> List<Text> {
   word = @peek() else fail @expected(what)
-  items = word.split(',').map(item => copy item)
-  if items.any(item => item.is_empty() or item.contains(ending)) { fail @expected(what) }
-  for item in items { refuse_hash(item, kind) }
+  names = kind.read_list(word.split(',').list()) else fail @expected(what)
   @at += 1
-  items
+  names
 }
 
 fn Reader.peek(self) -> Str? { @words.get(@at) }

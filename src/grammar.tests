@@ -53,6 +53,7 @@ table Faulty | wording: Str                         | message: Str {
   verb       | "move H"                             | "expected link, spread, detach or delete, but found 'move'"
   no_tone    | "delete floating"                    | "expected a tone such as H, or the word tones after 'floating', but the rule ends"
   comma      | "delete H,"                          | "expected a tone such as H, or the word tones after 'delete', but found 'H,'"
+  hash_comma | "delete #,"                          | "expected a tone such as H, or the word tones after 'delete', but found '#,'"
   misspelt   | "delete flaoting H"                  | "expected the end of the rule after 'flaoting', but found 'H'"
   no_side    | "spread H"                           | "expected left or right after 'H', but the rule ends"
   zero       | "spread H left by 0"                 | "expected a number from 1 up after 'by', but found '0'"

@@ -1,12 +1,11 @@
 // A word as the researcher gives it: its sounds, its tones, their starting links and its domains.
 import unicode
 import ./domains { Domain, Domains, Span }
+import ./mistake { Mistake }
+import ./names { NameKind }
 import ./tiers { Link, Tiers }
 
 const expected_domain = "expected a domain such as stem:2 or stem:2-4"
-
-// What's wrong with one line of the input.
-pub data Mistake { message: Text }
 
 pub data Syllable { sounds: List<Text> }
 
@@ -22,13 +21,9 @@ pub data Word {
 pub fn parse_syllables(text: Str) -> List<Syllable> {
   var syllables = List<Syllable>()
   for part in text.split('.') {
-    sounds = unicode.words(part)
-    if sounds.is_empty() {
-      fail Mistake { message: "syllable {syllables.size + 1} has no sounds" }
-    }
-
-    for sound in sounds { refuse_hash(sound, "sound") }
-    syllables.push(Syllable { sounds: sounds.map(sound => copy sound) })
+    sounds = NameKind.sound.read_list(unicode.words(part))
+      else fail Mistake { message: "syllable {syllables.size + 1} has no sounds" }
+    syllables.push(Syllable { sounds })
   }
 
   syllables
@@ -41,17 +36,15 @@ pub fn parse_word(title: Str, take syllables: List<Syllable>, tones: Str) -> Wor
   var tone_labels = List<Text>(), start = Tiers.unlinked(entries.size, syllables.size)
   var domains = Domains.new()
   for tone, entry in entries {
-    (label, places) = entry.cut(':')
-    if not is_name(label) {
-      fail Mistake { message: "expected a tone such as H or H:1,2, but found '{entry}'" }
-    }
-
-    refuse_hash(label, "tone")
-    tone_labels.push(label)
+    (written, places) = entry.cut(':')
+    label = NameKind.tone.read(written)
+      else fail Mistake { message: "expected a tone such as H or H:1,2, but found '{entry}'" }
     home = if places is some(list) { place_tone(edit start, tone, label, list) } else { none }
     if not domains.add_home(home) {
       fail Mistake { message: "the home of tone {tone + 1} ({label}) is before an earlier tone's" }
     }
+
+    tone_labels.push(label)
   }
 
   Word { title, syllables, tone_labels, start, domains }
@@ -97,21 +90,11 @@ pub fn Word.read_domains(edit self, text: Str) {
 }
 
 fn parse_domain(entry: Str, syllable_count: Size) -> Domain {
-  if entry.cut(':') is (name, some(places)) and is_name(name) {
+  if entry.cut(':') is (written, some(places)) and NameKind.domain.read(written) is some(name) {
     return Domain { name, span: parse_span(places, syllable_count) }
   }
 
   fail Mistake { message: "{expected_domain}, but found '{entry}'" }
-}
-
-// Whether a word of the input could be a tone's label or a domain's name.
-pub fn is_name(text: Str) -> Bool { not (text.is_empty() or text.has(',') or text.has(':')) }
-
-// A hash on its own may be meant as a comment or as a boundary, so it's taken for neither.
-pub fn refuse_hash(name: Str, kind: Str) {
-  if name == "#" {
-    fail Mistake { message: "'#' can't be a {kind}, and a comment needs its own line" }
-  }
 }
 
 // Reads "2" or "2-4".

@@ -1,0 +1,2 @@
+// What's wrong with one line of the input.
+pub data Mistake { message: Text }
