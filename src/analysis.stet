@@ -23,8 +23,8 @@ pub type Keyword = title | word | rule | default
 // A word takes three lines and an optional fourth, which have to come in this order.
 type Expecting =
   | any_entry
-  | sounds(title: Text)
-  | tones(title: Text, syllables: List<Syllable>)
+  | sounds(name: Text)
+  | tones(name: Text, syllables: List<Syllable>)
   | domains_or_entry(tones_line: Int)
 
 pub fn decode(bytes: [u8]) -> Text {
@@ -48,8 +48,8 @@ pub fn parse(source: Str) -> Analysis {
   }
 
   match expecting {
-    :sounds(title) => fail BadLine { number, message: lacks(title, "sounds") }
-    :tones(title, _) => fail BadLine { number, message: lacks(title, "tones") }
+    :sounds(name) => fail BadLine { number, message: lacks(name, "sounds") }
+    :tones(name, _) => fail BadLine { number, message: lacks(name, "tones") }
     :any_entry | :domains_or_entry(_) => {}
   }
 
@@ -61,13 +61,13 @@ fn Analysis.read_line(edit self, line: Str, number: Int, take expecting: Expecti
   (keyword, after) = unicode.split_prefix_where(line, c => not c.is_space())
   rest = unicode.trim(after)
   match take expecting {
-    :sounds(title) => {
-      if keyword != "sounds" { fail Mistake { message: lacks(title, "sounds") } }
-      :tones(title, word.parse_syllables(rest))
+    :sounds(name) => {
+      if keyword != "sounds" { fail Mistake { message: lacks(name, "sounds") } }
+      :tones(name, word.parse_syllables(rest))
     }
-    :tones(title, syllables) => {
-      if keyword != "tones" { fail Mistake { message: lacks(title, "tones") } }
-      @words.push(word.parse_word(title, syllables, rest))
+    :tones(name, syllables) => {
+      if keyword != "tones" { fail Mistake { message: lacks(name, "tones") } }
+      @words.push(word.parse_word(name, syllables, rest))
       :domains_or_entry(number)
     }
     :domains_or_entry(tones_line) if keyword == "domains" => {
@@ -126,4 +126,4 @@ fn parse_default(text: Str) -> Text {
   fail Mistake { message: "expected one label such as L after 'default', but {found}" }
 }
 
-fn lacks(title: Str, keyword: Str) -> Text { "the word '{title}' needs a {keyword} line next" }
+fn lacks(name: Str, keyword: Str) -> Text { "the word '{name}' needs a {keyword} line next" }

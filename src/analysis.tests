@@ -21,7 +21,7 @@ test "reads a word's sounds, tones and starting links" {
 
   expect analysis.title == "Mende nouns" and analysis.words.size == 1
   nyaha = analysis.words[0]
-  expect nyaha.title == "nyaha ‘woman’"
+  expect nyaha.name == "nyaha ‘woman’"
   expect nyaha.syllables.map(syllable => syllable.sounds.join("+")) == ["ny+a", "h+a", "m+a"]
   expect nyaha.tone_labels == ["L", "H", "L"]
   expect nyaha.start.links == Set.of([
@@ -236,7 +236,7 @@ test "a title, or the name of a word, a rule or a domain, may have a hash on its
   read =
     parse("title Set # 1\nrule # 2: delete H within #\nword ku # la\nsounds a\ntones\ndomains #:1")
   expect read.title == "Set # 1" and read.rules[0].name == "# 2"
-  expect read.words[0].title == "ku # la" and read.words[0].domains.all[0].name == "#"
+  expect read.words[0].name == "ku # la" and read.words[0].domains.all[0].name == "#"
 }
 
 test "the first line that isn't UTF-8 is the one reported" {

@@ -4,7 +4,7 @@ import ./word { Word }
 
 // Each word gets a line with its name, a tab and its tones.
 pub fn add_word(edit text: Text, word: Word, surface: Panel) {
-  name = word.title.replace("\t", " ").replace("\r", " ")
+  name = word.name.replace("\t", " ").replace("\r", " ")
   text.add("{name}\t{tones_of(surface, word.tone_labels)}\n")
 }
 

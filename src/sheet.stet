@@ -57,7 +57,7 @@ fn Sheet.add_heading(edit self, text: Str, style: Style) {
 }
 
 pub fn Sheet.add_word(edit self, word: Word, steps: [Step]) {
-  @add_heading(word.title, :word)
+  @add_heading(word.name, :word)
 
   panels = steps.map(step => step.panel)
   layout = Layout.of(word, panels)

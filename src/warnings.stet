@@ -19,7 +19,7 @@ pub fn about_default(analysis: Analysis, word: Word, surface: Panel) -> Text? {
   if analysis.default_label is none { return none }
   toneless = surface.toneless(word.syllables.size)
   if toneless.is_empty() { return none }
-  "the default leaves syllables toneless in '{word.title}': {listing.places(toneless)}"
+  "the default leaves syllables toneless in '{word.name}': {listing.places(toneless)}"
 }
 
 // A misspelled tone, sound or domain reads as a name of its own, and then never matches. That's
@@ -68,8 +68,8 @@ fn missing(names: [Text], known: Set<Text>) -> List<Text> {
   Set.of(names.filter(name => not known.has(name))).keys()
 }
 
-// A spelling, and the title of the first word that has it.
-data Sighting { spelling: Text, title: Text }
+// A spelling, and the name of the first word that has it.
+data Sighting { spelling: Text, word_name: Text }
 
 // The spellings so far of one kind of name. Those that look alike have the same key.
 type Spellings {
@@ -87,12 +87,12 @@ fn about_lookalikes(words: [Word]) -> List<Text> {
   for word in words {
     for syllable in word.syllables {
       for sound in syllable.sounds {
-        if sounds.note(sound, word.title) is some(warning) { found.push(warning) }
+        if sounds.note(sound, word.name) is some(warning) { found.push(warning) }
       }
     }
 
     for domain in word.domains.all {
-      if domains.note(domain.name, word.title) is some(warning) { found.push(warning) }
+      if domains.note(domain.name, word.name) is some(warning) { found.push(warning) }
     }
   }
 
@@ -103,10 +103,10 @@ fn about_lookalikes(words: [Word]) -> List<Text> {
 fn with_plain_g(sound: Str) -> Text { unicode.nfd(sound).replace("\u{261}", "g") }
 
 // Returns a warning if the spelling is new, and looks like an earlier one.
-fn Spellings.note(edit self, spelling: Str, title: Str) -> Text? {
+fn Spellings.note(edit self, spelling: Str, word_name: Str) -> Text? {
   if @seen.has(spelling) { return none }
   @seen.add(spelling)
-  first = @earliest.get_or_insert(@key_of(spelling), Sighting { spelling, title })
+  first = @earliest.get_or_insert(@key_of(spelling), Sighting { spelling, word_name })
   if first.spelling == spelling { return none }
-  "the {@kind} {spelling} in '{title}' is not the same as {first.spelling} in '{first.title}'"
+  "the {@kind} {spelling} in '{word_name}' is not the same as {first.spelling} in '{first.word_name}'"
 }

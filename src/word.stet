@@ -10,7 +10,7 @@ const expected_domain = "expected a domain such as stem:2 or stem:2-4"
 pub data Syllable { sounds: List<Text> }
 
 pub data Word {
-  title: Text,
+  name: Text,
   syllables: List<Syllable>,
   tone_labels: List<Text>,
   start: Tiers,
@@ -31,7 +31,7 @@ pub fn parse_syllables(text: Str) -> List<Syllable> {
 
 // Reads tones such as "H:1-2 L:(3) H:3". The numbers are the syllables that each is linked to, and
 // one in parentheses is a floating tone's home.
-pub fn parse_word(title: Str, take syllables: List<Syllable>, tones: Str) -> Word {
+pub fn parse_word(name: Str, take syllables: List<Syllable>, tones: Str) -> Word {
   entries = unicode.words(tones)
   var tone_labels = List<Text>(), start = Tiers.unlinked(entries.size, syllables.size)
   var domains = Domains.new()
@@ -47,7 +47,7 @@ pub fn parse_word(title: Str, take syllables: List<Syllable>, tones: Str) -> Wor
     tone_labels.push(label)
   }
 
-  Word { title, syllables, tone_labels, start, domains }
+  Word { name, syllables, tone_labels, start, domains }
 }
 
 // Makes a tone's starting links, if it has any, and returns its home.
