@@ -1,15 +1,14 @@
 // These tests run the real main on a simulated machine.
 import file_details
-import server/scenarios {
-  CommandResult, check_all_or_nothing, read_file, read_file_bytes, run_command, write_file,
-}
+import server/scenarios { CommandResult, check_all_or_nothing, read_file, run_command, write_file }
 import ./helpers { kulamato, listing_of, sheet_of }
 import ./model { Label, Model, RuleSample, WordSample }
 
-const source = "word ba\nsounds b a\ntones H:1 L\n"
+pub const small_analysis = "word ba\nsounds b a\ntones H:1 L\n"
 
-fn with_tool(scene: fn()) {
-  scenarios.run(main, autostart: false, files: [("in", source)], scene)
+// The machine starts with the small analysis in the file "in".
+pub fn with_tool(scene: fn()) {
+  scenarios.run(main, autostart: false, files: [("in", small_analysis)], scene)
 }
 
 test "prints or saves the same sheet, from a file or standard input" with scenarios {
@@ -17,8 +16,8 @@ test "prints or saves the same sheet, from a file or standard input" with scenar
     printed = run_command("in")
     expect printed.exit_code == 0 and printed.stderr == ""
     expect printed.stdout.starts_with("<svg ") and printed.stdout.ends_with("</svg>\n")
-    expect run_command("", input: source) == printed
-    expect run_command("-", input: source) == printed
+    expect run_command("", input: small_analysis) == printed
+    expect run_command("-", input: small_analysis) == printed
     expect run_command("in -o out.svg") == CommandResult {}
     expect read_file("out.svg") == printed.stdout
   })
@@ -48,19 +47,19 @@ test "a bad command line exits with 2, and a failed save with 3" with scenarios 
     expect run_command("in --columns 0").exit_code == 2
     expect run_command("in -o ./in")
       == CommandResult { exit_code: 2, stderr: "tiers: the sheet would overwrite the analysis\n" }
-    expect read_file("in") == source
+    expect read_file("in") == small_analysis
     expect run_command("in -o nowhere/out.svg").exit_code == 3
   })
 }
 
 // These are the ways that the analysis in the file "in" can reach the program.
-table Route | arguments: Str | input: Str {
-  named     | "in"           | ""
-  piped     | ""             | source
-  dash      | "-"            | source
+pub table Route | arguments: Str | input: Str {
+  named         | "in"           | ""
+  piped         | ""             | small_analysis
+  dash          | "-"            | small_analysis
 }
 
-fn Route.save_to(self, output: Str) -> CommandResult {
+pub fn Route.save_to(self, output: Str) -> CommandResult {
   run_command("{@arguments} -o {output}", input: @input)
 }
 
@@ -75,140 +74,10 @@ test "any output that can't be written exits with 3, however the analysis is giv
   })
 }
 
-test "the analysis is never saved over, however it's given and by any of its names" with scenarios {
-  route = each(Route.all)
-  output = each("in", "./in", "/here/in", "link")
-  with_tool(() => {
-    file_details.make_symlink("in", "link")
-    expect route.save_to(output)
-      == CommandResult { exit_code: 2, stderr: "tiers: the sheet would overwrite the analysis\n" }
-    expect read_file("in") == source
-  })
-}
-
-const would_overwrite = CommandResult {
-  exit_code: 2,
-  stderr: "tiers: the sheet would overwrite an analysis\n",
-}
-
-test "another analysis isn't saved over, as with -o *.tiers" with scenarios {
-  with_tool(() => {
-    write_file("a.tiers", "title First\nword kulamato\nsounds {kulamato}\ntones H:1\n")
-    write_file("b.tiers", "word kula\nsounds k u . l a\ntones L:1\n")
-    expect run_command("-o a.tiers b.tiers") == would_overwrite
-    expect run_command("a.tiers --text") == CommandResult { stdout: "kulamato\tH:1\n" }
-  })
-}
-
-test "nor is a part of the analysis that was piped in" with scenarios {
-  rules = "# My rules\n\n  rule Doubling: spread H right by 1\n"
-  (name, part) = each(("rules", rules), ("words", source))
-  with_tool(() => {
-    write_file(name, part)
-    expect run_command("--text -o {name}", input: "{rules}{source}") == would_overwrite
-    expect read_file(name) == part
-  })
-}
-
-// The long ones don't fit in one read, and have characters that a read could cut in two.
-table SkippedLine | text: Text {
-  empty           | "\n"
-  spaces          | " \t\u{a0}\r\n"
-  comment         | "#word w\n"
-  indented        | "\u{3000} # title\rrule\r\n"
-  long_blank      | "\u{3000}".repeat(3000) + "\n"
-  long_comment    | "# " + "é rule ".repeat(1000) + "\n"
-}
-
-table FirstWord | text: Str  | is_keyword: Bool {
-  title         | "title"    | true
-  rule          | "rule"     | true
-  word          | "word"     | true
-  default       | "default"  | true
-  longer        | "defaults" | false
-  shorter       | "wor"      | false
-  capital       | "Title"    | false
-  with_colon    | "rule:"    | false
-  sounds        | "sounds"   | false
-  sheet         | "<svg"     | false
-}
-
-table Space | text: Str {
-  plain     | " "
-  tab       | "\t"
-  no_break  | "\u{a0}"
-  line_feed | "\n"
-  crlf      | "\r\n"
-}
-
-type Encoding = utf8 | utf8_with_mark | utf16_little | utf16_big
-
-fn Encoding.encode(self, text: Str) -> List<u8> {
-  marked = "\u{feff}{text}"
-  match self {
-    :utf8 => copy text.bytes
-    :utf8_with_mark => copy marked.bytes
-    :utf16_little => marked.to_utf16().flat_map(unit => concat([unit.le_bytes()]))
-    :utf16_big => marked.to_utf16().flat_map(unit => concat([unit.be_bytes()]))
-  }
-}
-
-// If anything follows the first word, it's a space and then any bytes at all.
-data OldFile {
-  encoding: Encoding,
-  skipped: List<SkippedLine>,
-  indent: Space?,
-  first: FirstWord?,
-  rest: (Space, List<u8>)?,
-}
-
-fn OldFile.bytes(self) -> List<u8> {
-  start = @skipped.first_items(4).map(line => line.text).join("") + (@indent?.text else "")
-  first = @first else return @encoding.encode(start)
-  (space, rest) = @rest else return @encoding.encode("{start}{first.text}")
-  @encoding.encode("{start}{first.text}{space.text}") + rest
-}
-
-test "a file is saved over just when it doesn't begin like an analysis" (
-  file: OldFile,
-  route: Route,
-  is_by_link: Bool,
-) with scenarios {
-  with_tool(() => {
-    write_file("old", file.bytes())
-    file_details.make_symlink("old", "link")
-    result = route.save_to(if is_by_link { "link" } else { "old" })
-    if file.first is some(first) and first.is_keyword {
-      expect result == would_overwrite and read_file_bytes("old") == file.bytes()
-    } else {
-      expect result == CommandResult {} and read_file("old") == run_command("in").stdout
-    }
-  })
-}
-
-test "a file that's nearly the analysis isn't saved over either" with scenarios {
-  route = each(Route.all)
-  before = each(source.replace("H", "M"), source.trim_suffix("\n"), "{source}\n")
-  with_tool(() => {
-    write_file("out.svg", before)
-    expect route.save_to("out.svg") == would_overwrite and read_file("out.svg") == before
-  })
-}
-
-test "any other file is saved over, even one with an analysis further on" with scenarios {
-  route = each(Route.all)
-  before = each("", "<svg xmlns=\"http://www.w3.org/2000/svg\"/>\n", "Notes\n{source}")
-  with_tool(() => {
-    write_file("out.svg", before)
-    expect route.save_to("out.svg") == CommandResult {}
-    expect read_file("out.svg") == run_command("in").stdout
-  })
-}
-
 test "a rule about a tone that no word has is drawn, with a warning" with scenarios {
   with_tool(() => {
     rules = "rule A: delete h\nrule B: delete H,M\nrule C: delete tones after M,X\n"
-    expect run_command("-o out.svg", input: "{source}{rules}") == CommandResult {
+    expect run_command("-o out.svg", input: "{small_analysis}{rules}") == CommandResult {
       stderr: "tiers: warning: the rule 'A' needs the tone h, which no word has\n"
         + "tiers: warning: the rule 'B' names tones that no word has: M\n"
         + "tiers: warning: the rule 'C' needs the tone M or X, which no word has\n",
@@ -279,12 +148,12 @@ test "--columns sets how many panels go in a row" with scenarios {
 test "--text is printed, saved, warned about and refused as a sheet is" with scenarios {
   with_tool(() => {
     expect run_command("in --text") == CommandResult { stdout: "ba\tH:1 L\n" }
-    expect run_command("--text -o out.txt", input: "{source}rule A: delete L, M")
+    expect run_command("--text -o out.txt", input: "{small_analysis}rule A: delete L, M")
       == CommandResult { stderr: "tiers: warning: the rule 'A' names tones that no word has: M\n" }
 
     expect run_command("--text -o out.txt", input: "word").exit_code == 1
     expect read_file("out.txt") == "ba\tH:1\n"
-    expect run_command("in --text -o in").exit_code == 2 and read_file("in") == source
+    expect run_command("in --text -o in").exit_code == 2 and read_file("in") == small_analysis
     expect run_command("in --text -o nowhere/out.txt").exit_code == 3
   })
 }
@@ -555,14 +424,6 @@ test "an earlier word's toneless syllables are warned of after a later word's sp
   })
 }
 
-test "notes are saved over if only a later line begins with a keyword" with scenarios {
-  with_tool(() => {
-    write_file("notes", "# Old notes\nTitle page\nword list\n")
-    expect run_command("in --text -o notes") == CommandResult {}
-    expect read_file("notes") == "ba\tH:1 L\n"
-  })
-}
-
 test "a tone may be called `of`, a sound `within` and a domain `#`" with scenarios {
   input = """
     rule Odd Names: spread of right onto syllables with within within #
@@ -579,20 +440,10 @@ test "a tone may be called `of`, a sound `within` and a domain `#`" with scenari
 
 test "a hash among a rule's tones exits with 1, and gives its line" with scenarios {
   with_tool(() => {
-    expect run_command("--text", input: "{source}rule Erasure: delete H, #\n") == CommandResult {
-      exit_code: 1,
-      stderr: "tiers: line 4: '#' can't be a tone, and a comment needs its own line\n",
-    }
-  })
-}
-
-test "a file that can't be read isn't saved over, whatever its size" with scenarios {
-  route = each(Route.all)
-  before = each("old", "x".repeat(source.size))
-  with_tool(() => {
-    write_file("denied.svg", before)
-    scenarios.main_host().edit_disk(disk => { disk.denied = ["denied.svg"] })
-    expect route.save_to("denied.svg")
-      == CommandResult { exit_code: 3, stderr: "tiers: \"denied.svg\": access is denied\n" }
+    expect run_command("--text", input: "{small_analysis}rule Erasure: delete H, #\n")
+      == CommandResult {
+        exit_code: 1,
+        stderr: "tiers: line 4: '#' can't be a tone, and a comment needs its own line\n",
+      }
   })
 }
