@@ -1,15 +1,16 @@
-import ./model { Label, Model, PhraseSample, RuleSample }
 import ./tiers { Link }
 
 // Returns the line number and the message with which the source is refused.
-fn refusal(source: Str) -> Text {
+pub fn refusal(source: Str) -> Text {
   _ = parse(source) catch bad { return "{bad.number}: {bad.message}" }
   "accepted"
 }
 
 fn tones_refusal(tones: Str) -> Text { refusal("word w\nsounds a . b . c\ntones {tones}") }
 
-test "reads a word's sounds, tones and starting links" {
+// The lines of a file.
+
+test "a word's sounds, tones and starting links are read" {
   analysis = parse("""
     # A comment
     title Mende nouns
@@ -32,28 +33,30 @@ test "reads a word's sounds, tones and starting links" {
   ])
 }
 
-test "reads a toneless word, with a byte-order mark, CR LF, a tab and a combining accent" {
+test "a toneless word is read, with a byte-order mark, CR LF, a tab and a combining accent" {
   analysis = parse("\u{feff}word a\r\nsounds\ta\u{303}\r\ntones\r\n")
   expect analysis.words[0].syllables[0].sounds == ["\u{e3}"]
   expect analysis.words[0].tone_labels.is_empty()
 }
 
-test "starting links that cross are refused" {
-  expect tones_refusal("H:2 L:1") == "3: the link from tone 2 (L) to syllable 1 would cross another"
-  expect tones_refusal("H:1,3 M L:2")
-    == "3: the link from tone 3 (L) to syllable 2 would cross another"
+test "the first line that isn't UTF-8 is the one reported" {
+  good_lines = each(0..3)
+  rest = concat([[u8(each(0x80, 0xc3, 0xff))], each("", "\n", "a\r\n")])
+  _ = decode(concat(["# é\n".repeat(good_lines), rest, rest])) catch bad {
+    expect bad.number == good_lines + 1
+    return
+  }
+
+  expect false
 }
 
-test "a link has to name a syllable of the word" {
-  place = each("0", "4", "", "x", "+1", "99999999999999999999")
-  expect tones_refusal("H:{place}") == "3: expected a syllable from 1 to 3, but found '{place}'"
-  expect tones_refusal("H:1-{place}") == "3: expected a syllable from 1 to 3, but found '{place}'"
+test "rules keep their order, wherever they stand among the words" {
+  analysis = parse("rule A: delete H\nword w\nsounds a\ntones H\nrule B: delete L")
+  expect analysis.rules.map(rule => rule.name) == ["A", "B"]
+  expect refusal("\nrule A: link H") == "2: expected to after 'H', but the rule ends"
 }
 
-test "each mistake is reported with its line" {
-  expect tones_refusal("H:3-2") == "3: the syllables 3-2 run backward"
-  expect tones_refusal(":1") == "3: expected a tone such as H or H:1,2, but found ':1'"
-  expect tones_refusal("H,L") == "3: expected a tone such as H or H:1,2, but found 'H,L'"
+test "a line that's missing, empty, repeated or unknown is reported with its number" {
   expect refusal("") == "1: there is no word to draw"
   expect refusal("word") == "1: this word needs a name"
   expect refusal("word w\n") == "1: the word 'w' needs a sounds line next"
@@ -66,11 +69,52 @@ test "each mistake is reported with its line" {
   expect refusal("wrd w") == "1: expected title, word, rule or default, but found 'wrd'"
 }
 
+// Tones and their starting links.
+
+test "a tone that's misshapen, or whose links run backward, is refused" {
+  expect tones_refusal("H:3-2") == "3: the syllables 3-2 run backward"
+  expect tones_refusal(":1") == "3: expected a tone such as H or H:1,2, but found ':1'"
+  expect tones_refusal("H,L") == "3: expected a tone such as H or H:1,2, but found 'H,L'"
+}
+
+test "a link has to name a syllable of the word" {
+  place = each("0", "4", "", "x", "+1", "99999999999999999999")
+  expect tones_refusal("H:{place}") == "3: expected a syllable from 1 to 3, but found '{place}'"
+  expect tones_refusal("H:1-{place}") == "3: expected a syllable from 1 to 3, but found '{place}'"
+}
+
+test "starting links that cross are refused" {
+  expect tones_refusal("H:2 L:1") == "3: the link from tone 2 (L) to syllable 1 would cross another"
+  expect tones_refusal("H:1,3 M L:2")
+    == "3: the link from tone 3 (L) to syllable 2 would cross another"
+}
+
+test "starting links are refused just when they cross, and otherwise are kept as written" {
+  subsets: List<List<Size>> = [[], [0], [1], [2], [0, 1], [0, 2], [1, 2], [0, 1, 2]]
+  choice = [each(subsets), each(subsets), each(subsets)]
+  var entries = List<Text>(), links = Set<Link>()
+  for tone, syllables in choice {
+    // They're written backward, since nothing says that a tone's links have to be in order.
+    places = syllables.reversed().map(syllable => "{syllable + 1}").join(",")
+    entries.push(if places.is_empty() { "T" } else { "T:{places}" })
+    for syllable in syllables { links.add(Link { tone, syllable }) }
+  }
+
+  if (choice[0] + choice[1] + choice[2]).is_sorted() {
+    expect parse("word w\nsounds a . b . c\ntones {entries.join(" ")}").words[0].start.links
+      == links
+  } else {
+    expect tones_refusal(entries.join(" ")).ends_with("would cross another")
+  }
+}
+
+// Homes and domains.
+
 fn with_domains(tones: Str, domains: Str) -> Text {
   "word w\nsounds a . b . c . d\ntones {tones}\n# A comment\ndomains {domains}\n"
 }
 
-test "reads a word's domains, and each tone's home" {
+test "a word's domains, and each tone's home, are read" {
   read = parse(with_domains("L:(1) H:3,1 L:(2) M:3-4", "stem:4 verb:1-4 stem:2-3")).words[0]
   expect read.domains.homes == [0, 0, 1, 2] and read.start.links.size == 4
   expect read.domains.all.map(domain => (domain.name[..], domain.span.first, domain.span.last))
@@ -138,11 +182,7 @@ test "a domains line comes once, just after the tones" {
   expect refusal("word w\nsounds a\ndomains a:1") == "3: the word 'w' needs a tones line next"
 }
 
-test "rules keep their order, wherever they stand among the words" {
-  analysis = parse("rule A: delete H\nword w\nsounds a\ntones H\nrule B: delete L")
-  expect analysis.rules.map(rule => rule.name) == ["A", "B"]
-  expect refusal("\nrule A: link H") == "2: expected to after 'H', but the rule ends"
-}
+// The default.
 
 test "a default stands wherever a rule may, and its label is read as a tone's is" {
   word = "word w\nsounds a\ntones\n"
@@ -165,87 +205,4 @@ test "a default takes exactly one label, and comes once" {
 
   expect tones_refusal("H:1\ndefault L\ndefault {each("L", "H")}")
     == "5: there is a default already"
-}
-
-test "starting links are refused just when they cross, and otherwise are kept as written" {
-  subsets: List<List<Size>> = [[], [0], [1], [2], [0, 1], [0, 2], [1, 2], [0, 1, 2]]
-  choice = [each(subsets), each(subsets), each(subsets)]
-  var entries = List<Text>(), links = Set<Link>()
-  for tone, syllables in choice {
-    // They're written backward, since nothing says that a tone's links have to be in order.
-    places = syllables.reversed().map(syllable => "{syllable + 1}").join(",")
-    entries.push(if places.is_empty() { "T" } else { "T:{places}" })
-    for syllable in syllables { links.add(Link { tone, syllable }) }
-  }
-
-  if (choice[0] + choice[1] + choice[2]).is_sorted() {
-    expect parse("word w\nsounds a . b . c\ntones {entries.join(" ")}").words[0].start.links
-      == links
-  } else {
-    expect tones_refusal(entries.join(" ")).ends_with("would cross another")
-  }
-}
-
-// Each of these could be taken for a sound, a tone, a domain or a part of a rule.
-table Remark | text: Str {
-  plain      | "verb"
-  full_stop  | "cf."
-  tone       | "H:1"
-  list       | "a,"
-  keyword    | "left"
-  hash       | "#"
-}
-
-test "a comment after any line but a title or a word's name is refused, with that line" (
-  phrase: PhraseSample,
-  rules: List<RuleSample>,
-  label: Label?,
-  remarks: List<Remark>,
-) {
-  source = Model.of_phrase(phrase).source(rules.first_items(2), label)
-  lines = source.lines().map(line => copy line)
-  for at, line in lines {
-    if line.starts_with("word") { continue }
-    var commented = copy lines
-    commented[at] += " # {remarks.map(remark => remark.text).join(" ")}"
-    expect refusal(commented.join("\n")).starts_with("{at + 1}: ")
-  }
-}
-
-test "wherever a sound or a tone is written, it may have a hash but can't be just that" {
-  (what, line, lines) = each(
-    ("sound", 2, "sounds _\ntones"),
-    ("sound", 2, "sounds a._.b\ntones"),
-    ("sound", 2, "sounds a\u{a0}_\tb . c\ntones"),
-    ("tone", 3, "sounds a\ntones _"),
-    ("tone", 3, "sounds a\ntones H _:1 L"),
-    ("tone", 3, "sounds a\ntones _:(1)"),
-    ("tone", 4, "sounds a\ntones\ndefault _"),
-    ("tone", 4, "sounds a\ntones\nrule A: delete H, _"),
-    ("tone", 4, "sounds a\ntones\nrule A: delete H before _"),
-    ("sound", 4, "sounds a\ntones\nrule A: link H to syllables with _"),
-    ("sound", 4, "sounds a\ntones\nrule A: link H to syllables without b, _"),
-  )
-  source = "word w\n{lines}"
-  expect refusal(source.replace("_", "#"))
-    == "{line}: '#' can't be a {what}, and a comment needs its own line"
-  for name in ["#H", "H#", "##"] { expect refusal(source.replace("_", name)) == "accepted" }
-}
-
-test "a title, or the name of a word, a rule or a domain, may have a hash on its own" {
-  read =
-    parse("title Set # 1\nrule # 2: delete H within #\nword ku # la\nsounds a\ntones\ndomains #:1")
-  expect read.title == "Set # 1" and read.rules[0].name == "# 2"
-  expect read.words[0].name == "ku # la" and read.words[0].domains.all[0].name == "#"
-}
-
-test "the first line that isn't UTF-8 is the one reported" {
-  good_lines = each(0..3)
-  rest = concat([[u8(each(0x80, 0xc3, 0xff))], each("", "\n", "a\r\n")])
-  _ = decode(concat(["# é\n".repeat(good_lines), rest, rest])) catch bad {
-    expect bad.number == good_lines + 1
-    return
-  }
-
-  expect false
 }

@@ -9,7 +9,7 @@ fn defaulted(tones: Str, has_domains: Bool = false) -> Text {
   written(apply("x", word.start, word.domains), word.tone_labels)
 }
 
-test "each toneless syllable gets a tone of its own, and no other does" {
+test "the default gives each toneless syllable a tone of its own, and no other syllable" {
   expect defaulted("") == "x:+1 x:+2 x:+3 x:+4"
   expect defaulted("H:2 L:2") == "x:+1 H:2 L:2 x:+3 x:+4"
   expect defaulted("H:1-3 L:3-4") == "H:1,2,3 L:3,4"
@@ -21,19 +21,19 @@ test "a syllable between two links of one tone stays toneless" {
   expect defaulted("H:2,4 L:(4)", has_domains: true) == "x:+1 H:2,4 (L)"
 }
 
-test "floating tones stay afloat, and come before the new tones beside them" {
+test "floating tones stay afloat, and come before the default's tones beside them" {
   expect defaulted("x") == "(x) x:+1 x:+2 x:+3 x:+4"
   expect defaulted("H:1 L M H:4") == "H:1 (L) (M) x:+2 x:+3 H:4"
   expect defaulted("L H:2 M H:2 L:(4)") == "(L) x:+1 H:2 (M) H:2 (L) x:+3 x:+4"
 }
 
-test "in a word with domains, a new tone goes ahead of those whose homes are to its right" {
+test "in a word with domains, a default tone goes ahead of those whose homes are to its right" {
   expect defaulted("L:(1) M:(2) H:(2) L:(4)", has_domains: true)
     == "(L) x:+1 (M) (H) x:+2 x:+3 (L) x:+4"
   expect defaulted("L:(2) H:2 M:(2)", has_domains: true) == "x:+1 (L) H:2 (M) x:+3 x:+4"
 }
 
-test "links come before homes, where a tone has been linked far from its own" {
+test "links count before homes in placing a default tone, where the two disagree" {
   var word = word_of("a . a . a . a", "L:(4) H:(4) M:(4)")
   word.read_domains("w:1")
   moved = word_of("a . a . a . a", "L H:2 M").start
@@ -44,7 +44,7 @@ test "links come before homes, where a tone has been linked far from its own" {
   expect written(apply("x", moved, word.domains), word.tone_labels) == "(L) x:+1 H:2 (M) x:+3 x:+4"
 }
 
-test "a deleted tone isn't shown, and the others keep their labels" {
+test "the default's panel leaves out a deleted tone, and the others keep their labels" {
   word = word_of("a . a . a", "H:1 M:2 L:3")
   var tiers = word.start
   tiers.delete(1)
@@ -63,7 +63,7 @@ test "with a default, every panel and the listed tones match the plain model's" 
 }
 
 // Generated rules seldom link a tone far from its home, which is where links and homes disagree.
-test "any three tones, with the middle one moved anywhere, match the plain model" {
+test "the default matches the plain model among any three tones, with the middle one moved" {
   domains: List<(Name, Run)> = each([], [(Name.stem, Run { first: 0, last: 0 })])
   (first, second, third) = (each(0..4), each(0..4), each(0..4))
   if not (first <= second <= third) { return }

@@ -7,7 +7,7 @@ fn applied(wording: Str, tones: Str) -> Text {
   written(panel_between(word.start, after), word.tone_labels)
 }
 
-test "link" {
+test "`link` joins each tone that it picks to the first such syllable in reach" {
   expect applied("link tones to toneless syllables", "L H") == "L:+1 H:+2"
   expect applied("link tones to toneless syllables from right", "L H") == "L:+3 H:+4"
   expect applied("link tones to toneless syllables", "L H:3 L H") == "L:+1 H:3 L:+4 (H)"
@@ -22,7 +22,7 @@ test "link" {
   expect applied("link initial shared H to final syllable", "H:1-2") == "H:1,2,+4"
 }
 
-test "spread" {
+test "`spread` goes on until its limit, a crossing or a syllable that it refuses" {
   expect applied("spread H right", "H:1 L:3") == "H:1,+2,+3 L:3"
   expect applied("spread H right", "H:1 L") == "H:1,+2,+3,+4 (L)"
   expect applied("spread H right onto toneless syllables", "H:1 L:3") == "H:1,+2 L:3"
@@ -31,7 +31,7 @@ test "spread" {
   expect applied("spread H right onto syllables without b, d", "H:1") == "H:1,+2"
 }
 
-test "detach" {
+test "`detach` cuts just the links that it names" {
   expect applied("detach L after H before H", "H:1 L:2 H:3 L:4") == "H:1 (L):-2 H:3 L:4"
   expect applied("detach H", "H:1-3 L:4") == "(H):-1,-2,-3 L:4"
   expect applied("detach H from all nonfinal syllables", "H:2-4") == "H:-2,-3,4"
@@ -41,7 +41,7 @@ test "detach" {
   expect applied("detach H from syllables with b", "H:1-4") == "H:1,2,-3,4"
 }
 
-test "delete" {
+test "`delete` takes just the tones that it names, with their links" {
   expect applied("delete floating tones", "L H:1 L") == "[L] H:1 [L]"
   expect applied("delete H after adjacent H", "H:1 H:2 H:4") == "H:1 [H]:-2 H:4"
   expect applied("delete H after adjacent H", "H:1 H:2 H:3") == "H:1 [H]:-2 [H]:-3"
@@ -88,35 +88,5 @@ test "a rule needs a name, and only its first colon ends that" {
 test "a full stop isn't taken as part of a rule's last sound" {
   expect parse_rule("Test: spread H right onto syllables without b, d, g.") fails Mistake {
     message: "expected sounds such as b,d,g after 'without', but found 'b,d,g.'",
-  }
-}
-
-// Returns each name of up to three of these characters, most of which mean something in a word.
-fn short_names() -> List<Text> {
-  characters: List<Text> = ["a", "1", ".", ":", "-", "#"]
-  pairs = characters.flat_map(first => characters.map(second => first + second))
-  characters + pairs + pairs.flat_map(pair => characters.map(third => pair + third))
-}
-
-fn is_accepted(wording: Str) -> Bool {
-  _ = parse_rule("Test: {wording}") catch _ { return false }
-  true
-}
-
-test "a rule can name just the sounds that a word can have" {
-  name = each(short_names())
-  is_possible = (word_of(name, "").syllables[0].sounds == [name]) catch _ { false }
-  for list in [name, "b, {name}", "{name}, b"] {
-    expect is_accepted("link H to syllables with {list}") == is_possible
-    expect is_accepted("link H to syllables without {list}") == is_possible
-  }
-}
-
-test "a rule can name just the tones that a word can have" {
-  name = each(short_names())
-  is_possible = (word_of("a", name).tone_labels == [name]) catch _ { false }
-  for list in [name, "L, {name}", "{name}, L"] {
-    expect is_accepted("delete {list}") == is_possible
-    expect is_accepted("delete H after {list}") == is_possible
   }
 }

@@ -39,17 +39,17 @@ test "nothing that the researcher writes can become markup, or break the file as
   expect svg.count("&lt;b&gt;&amp;\u{fffd}") == 9
 }
 
-test "a domain's name can't become markup either" {
+test "a domain's name can't become markup" {
   svg = sheet_of("word w\nsounds a\ntones\ndomains <b>&\u{1}:1")
   expect not svg.contains("<b>") and svg.count("&lt;b&gt;&amp;\u{fffd}") == 2
 }
 
-test "nor can the default's label" {
+test "the default's label can't become markup" {
   svg = sheet_of("word w\nsounds a\ntones\ndefault <b>&\u{1}")
   expect not svg.contains("<b>") and svg.count("&lt;b&gt;&amp;\u{fffd}") == 3
 }
 
-// Its tones and sounds are spelled like the words that were added for domains.
+// It has no domains, but its tones and sounds are spelled like the grammar for them.
 const lookalikes = """
   rule A: link of, within to syllables with of without within
   rule B: spread of after within right onto syllables with of
@@ -59,12 +59,13 @@ const lookalikes = """
   tones within of (1) within:4 domains
   """
 
+// A fingerprint pins a whole sheet, byte for byte, since a researcher may have published it. One
+// that no longer matches means that their figure would be drawn differently.
 fn fingerprint(source: Str) -> Text {
   copy codec.hex(sha256.sha256(sheet_of(source))).first_bytes(16)
 }
 
-// These were taken from the program as it was before it had domains.
-test "an analysis with no domains draws the sheet that it always did" {
+test "three sheets with no domains match their fingerprints" {
   expect fingerprint(mende) == "7ba04be04e73d7b0"
   expect fingerprint(downstep) == "40a7cda3ac18234e"
   expect fingerprint(lookalikes) == "05b251836fbdbb61"
@@ -80,8 +81,7 @@ const named_default = """
   domains default:1-2
   """
 
-// These were taken from the program as it was before it had a default tone.
-test "an analysis with no default line draws the sheet that it always did" {
+test "two sheets with domains and no default match their fingerprints" {
   expect fingerprint(phrases) == "039b51cc0c51a0b5"
   expect fingerprint(named_default) == "8b72dca03ce436fa"
 }
