@@ -1,6 +1,16 @@
 #!/bin/sh
-# Runs a large word list, and one very long word, through the built program.
+# Runs inputs that are large in each way through the built program, and checks its answers: many
+# words, a long word, a long chain of neighbors, thousands of domains, default tones and warnings,
+# and a save over a huge file. The last lines list the checks.
+#
+# A run under `timeout` takes seconds if time grows with the square of a word's length, and many
+# minutes if it grows with the cube.
 set -eu
+
+expect_count() {
+  count=$(grep -c "class=\"$1\"" sheet.svg)
+  [ "$count" = "$2" ] || { echo "expected $2 marks of class $1, but found $count"; exit 1; }
+}
 
 # Prints an analysis with $1 words. Each has $2 syllables, and tones that alternate H L.
 analysis() {
@@ -19,11 +29,6 @@ analysis() {
   }'
 }
 
-expect_count() {
-  count=$(grep -c "class=\"$1\"" sheet.svg)
-  [ "$count" = "$2" ] || { echo "expected $2 marks of class $1, but found $count"; exit 1; }
-}
-
 # Each pair of syllables gains three links, and loses one link and its L. The key has one more of
 # each mark.
 check_sheet() {
@@ -36,11 +41,8 @@ check_sheet() {
   [ "$(tail -n 1 sheet.svg)" = '</svg>' ]
 }
 
-check_sheet 2000 4
-check_sheet 1 4000
-
 # Draws a word of 6,000 syllables, given an awk expression for the ith of 6,000 pieces of its tones
-# line. That takes a second or two if time grows with the square, and minutes if with the cube.
+# line.
 check_time() {
   awk 'BEGIN {
     n = 6000
@@ -57,27 +59,31 @@ check_time() {
   timeout 40 "$PROGRAM" long.tiers -o sheet.svg || { echo "failed or too slow: $1"; exit 1; }
 }
 
-check_time '" L"'             # floating tones
-check_time '" L:" i'          # a tone for each syllable
-check_time '" L:" n'          # one great contour
-check_time '"," (n + 1 - i)'  # one tone, with its links written backward
-check_time '"," i "-" n'      # ranges that overlap
-check_time '",1-" n'          # ranges that repeat
+check_long_tones_lines() {
+  check_time '" L"'             # floating tones
+  check_time '" L:" i'          # a tone for each syllable
+  check_time '" L:" n'          # one great contour
+  check_time '"," (n + 1 - i)'  # one tone, with its links written backward
+  check_time '"," i "-" n'      # ranges that overlap
+  check_time '",1-" n'          # ranges that repeat
+}
 
 # Of 1,500 Hs in a row, all but the first 400 and the last 300 have this chain of neighbors. The key
 # has one more deleted tone.
-awk 'BEGIN {
-  printf "rule Chain: delete H"
-  for (i = 0; i < 100; i++) {
-    printf " after adjacent H before H after H before adjacent H after H before H after H"
-  }
-  printf "\nword w\nsounds a"
-  for (i = 1; i < 1500; i++) printf " . a"
-  printf "\ntones"
-  for (i = 1; i <= 1500; i++) printf " H:%d", i
-  print ""
-}' | "$PROGRAM" -o sheet.svg
-expect_count deleted 801
+check_long_chain() {
+  awk 'BEGIN {
+    printf "rule Chain: delete H"
+    for (i = 0; i < 100; i++) {
+      printf " after adjacent H before H after H before adjacent H after H before H after H"
+    }
+    printf "\nword w\nsounds a"
+    for (i = 1; i < 1500; i++) printf " . a"
+    printf "\ntones"
+    for (i = 1; i <= 1500; i++) printf " H:%d", i
+    print ""
+  }' | "$PROGRAM" -o sheet.svg
+  expect_count deleted 801
+}
 
 # Prints a phrase of $1 Mende nouns, each with two syllables, the melody L H L and a stem of one.
 phrase() {
@@ -96,63 +102,80 @@ phrase() {
   }'
 }
 
-# This too takes seconds if time grows with the square, and many minutes if with the cube.
-phrase 2000 > phrase.tiers
-timeout 40 "$PROGRAM" phrase.tiers -o sheet.svg
-expect_count bracket $((6 * 4001))
-timeout 40 "$PROGRAM" phrase.tiers --text -o surface.txt
-awk 'BEGIN {
-  printf "w"
-  for (i = 1; i < 4000; i += 2) printf "%sL:%d-%d L:%d", i == 1 ? "\t" : " ", i, i + 1, i + 1
-  print ""
-}' | cmp - surface.txt
+check_many_domains() {
+  phrase 2000 > phrase.tiers
+  timeout 40 "$PROGRAM" phrase.tiers -o sheet.svg
+  expect_count bracket $((6 * 4001))
+  timeout 40 "$PROGRAM" phrase.tiers --text -o surface.txt
+  awk 'BEGIN {
+    printf "w"
+    for (i = 1; i < 4000; i += 2) printf "%sL:%d-%d L:%d", i == 1 ? "\t" : " ", i, i + 1, i + 1
+    print ""
+  }' | cmp - surface.txt
+}
 
-# Each noun keeps a floating H between its two default tones. Time grows as it does above.
-awk 'BEGIN {
-  printf "default L\nword w\nsounds a"
-  for (i = 1; i < 9000; i++) printf " . a"
-  printf "\ntones"
-  for (i = 1; i < 9000; i += 3) printf " H:(%d) M:%d", i + 1, i + 2
-  printf "\ndomains"
-  for (i = 1; i < 9000; i += 3) printf " noun:%d-%d", i, i + 2
-  print ""
-}' > default.tiers
-timeout 40 "$PROGRAM" default.tiers -o sheet.svg
-expect_count panel 3
-expect_count added 6001
-timeout 40 "$PROGRAM" default.tiers --text -o surface.txt
-awk 'BEGIN {
-  printf "w"
-  for (i = 1; i < 9000; i += 3) printf "%sL:%d H L:%d M:%d", i == 1 ? "\t" : " ", i, i + 1, i + 2
-  print ""
-}' | cmp - surface.txt
+# Each noun keeps a floating H between its two default tones.
+check_many_default_tones() {
+  awk 'BEGIN {
+    printf "default L\nword w\nsounds a"
+    for (i = 1; i < 9000; i++) printf " . a"
+    printf "\ntones"
+    for (i = 1; i < 9000; i += 3) printf " H:(%d) M:%d", i + 1, i + 2
+    printf "\ndomains"
+    for (i = 1; i < 9000; i += 3) printf " noun:%d-%d", i, i + 2
+    print ""
+  }' > default.tiers
+  timeout 40 "$PROGRAM" default.tiers -o sheet.svg
+  expect_count panel 3
+  expect_count added 6001
+  timeout 40 "$PROGRAM" default.tiers --text -o surface.txt
+  awk 'BEGIN {
+    printf "w"
+    for (i = 1; i < 9000; i += 3) printf "%sL:%d H L:%d M:%d", i == 1 ? "\t" : " ", i, i + 1, i + 2
+    print ""
+  }' | cmp - surface.txt
+}
 
 # Each noun has a syllable that the default can't reach, a floating tone that's pushed aside, and a
 # sound that's spelled both ways.
-awk 'BEGIN {
-  printf "default L\nword w\nsounds a"
-  for (i = 1; i < 9000; i += 3) printf "%s g%d . ɡ%d . a", i == 1 ? "" : " .", i, i
-  printf "\ntones"
-  for (i = 1; i < 9000; i += 3) printf " H:%d,%d L:(%d)", i, i + 2, i + 1
-  printf "\ndomains"
-  for (i = 1; i < 9000; i += 3) printf " noun:%d-%d", i, i + 2
-  print ""
-}' > warned.tiers
-timeout 40 "$PROGRAM" warned.tiers -o sheet.svg 2> warnings.txt
-expect_count floating $((3 * 3000 + 1))
-awk -v q="'" 'BEGIN {
-  w = q "w" q
-  for (i = 1; i < 9000; i += 3) {
-    printf "tiers: warning: the sound ɡ%d in %s is not the same as g%d in %s\n", i, w, i, w
-  }
-  printf "tiers: warning: the default leaves syllables toneless in %s: 2", w
-  for (i = 5; i < 9000; i += 3) printf ",%d", i
-  print ""
-}' | cmp - warnings.txt
+check_many_warnings() {
+  awk 'BEGIN {
+    printf "default L\nword w\nsounds a"
+    for (i = 1; i < 9000; i += 3) printf "%s g%d . ɡ%d . a", i == 1 ? "" : " .", i, i
+    printf "\ntones"
+    for (i = 1; i < 9000; i += 3) printf " H:%d,%d L:(%d)", i, i + 2, i + 1
+    printf "\ndomains"
+    for (i = 1; i < 9000; i += 3) printf " noun:%d-%d", i, i + 2
+    print ""
+  }' > warned.tiers
+  timeout 40 "$PROGRAM" warned.tiers -o sheet.svg 2> warnings.txt
+  expect_count floating $((3 * 3000 + 1))
+  awk -v q="'" 'BEGIN {
+    w = q "w" q
+    for (i = 1; i < 9000; i += 3) {
+      printf "tiers: warning: the sound ɡ%d in %s is not the same as g%d in %s\n", i, w, i, w
+    }
+    printf "tiers: warning: the default leaves syllables toneless in %s: 2", w
+    for (i = 5; i < 9000; i += 3) printf ",%d", i
+    print ""
+  }' | cmp - warnings.txt
+}
 
-# An analysis is known for one even after 20 MB of comments.
-{ yes '# Some remarks here' | head -n 1000000; echo 'word'; } > remarks.tiers
-code=0
-timeout 40 "$PROGRAM" default.tiers --text -o remarks.tiers 2> refusal.txt || code=$?
-[ "$code" = 2 ]
-[ "$(tail -n 1 remarks.tiers)" = word ]
+# An analysis is known for one even after 20 MB of comments. The input is the file that
+# check_many_default_tones leaves.
+check_save_over_long_comments() {
+  { yes '# Some remarks here' | head -n 1000000; echo 'word'; } > remarks.tiers
+  code=0
+  timeout 40 "$PROGRAM" default.tiers --text -o remarks.tiers 2> refusal.txt || code=$?
+  [ "$code" = 2 ]
+  [ "$(tail -n 1 remarks.tiers)" = word ]
+}
+
+check_sheet 2000 4  # many words
+check_sheet 1 4000  # one long word
+check_long_tones_lines
+check_long_chain
+check_many_domains
+check_many_default_tones
+check_many_warnings
+check_save_over_long_comments
