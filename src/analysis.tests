@@ -77,6 +77,10 @@ test "a tone that's misshapen, or whose links run backward, is refused" {
   expect tones_refusal("H,L") == "3: expected a tone such as H or H:1,2, but found 'H,L'"
 }
 
+test "a range with spaces in it reads as three tones" {
+  expect parse("word w\nsounds a . b . c\ntones H:1 - 3").words[0].tone_labels == ["H", "-", "3"]
+}
+
 test "a link has to name a syllable of the word" {
   place = each("0", "4", "", "x", "+1", "99999999999999999999")
   expect tones_refusal("H:{place}") == "3: expected a syllable from 1 to 3, but found '{place}'"

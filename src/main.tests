@@ -24,6 +24,14 @@ pub fn Route.save_to(self, output: Str) -> CommandResult {
 
 // Runs that succeed.
 
+const kulato: Str = embed "../examples/kulato.tiers"
+
+test "the first analysis in README.md gives the line that it shows" with scenarios {
+  with_tool(() => {
+    expect run_command("--text", input: kulato) == CommandResult { stdout: "kulato\tH:1-2 L H:3\n" }
+  })
+}
+
 test "the same sheet is printed or saved, from a file or standard input" with scenarios {
   with_tool(() => {
     printed = run_command("in")
