@@ -81,13 +81,8 @@ fn widest_half_sound(syllables: [Syllable]) -> Int {
   claim result > 0 and every syllable in syllables { are_narrower(syllable.sounds, 2 * result) }
 
   var half_sound = 9
-  for at, syllable in syllables {
-    invariant every done in syllables[..at] { are_narrower(done.sounds, 2 * half_sound) }
-
-    spec least = half_sound
-    for position, sound in syllable.sounds {
-      invariant half_sound >= least and are_narrower(syllable.sounds[..position], 2 * half_sound)
-
+  for syllable in syllables {
+    for sound in syllable.sounds {
       half_sound = max(half_sound, text_width(sound, font_size) / 2 + 2)
     }
   }
